@@ -1,0 +1,21 @@
+// A day's breakdown: its scenes in shooting order, and the people they need.
+
+// A person is known by their address, which has only one spelling.
+pub type Email = Text where it == it.lower_ascii()
+
+pub type LeadMinutes = Int where 0 <= it <= 24 * 60
+
+pub data Person {
+  name: Text,
+  email: Email,
+  makeup_minutes: LeadMinutes,
+  wardrobe_minutes: LeadMinutes,
+}
+
+pub data Scene { number: Text, start: Moment, location: Text, people: Set<Email> }
+
+pub data Breakdown { people: List<Person>, scenes: List<Scene> }
+  where every i in 1..scenes.size { scenes[i - 1].start <= scenes[i].start }
+    and every i in 0..people.size {
+      every j in 0..i { people[j].email != people[i].email }
+    }

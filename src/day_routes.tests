@@ -1,0 +1,62 @@
+import tasks
+import server/scenarios { anonymous, kill, start }
+import ./scenes { assistant_director, day_path, usual_day, with_server }
+
+with scenarios
+
+test "each different breakdown is the next revision, even after a crash" {
+  with_server(() => {
+    dee = assistant_director("dee")
+    expect anonymous().put(day_path, usual_day()).status() == 401
+    first = dee.put(day_path, usual_day())
+    expect first.status() == 201 and first.body == `{"date":"2027-03-02","revision":1}`
+
+    kill()
+    start([])
+    second = dee.put(day_path, usual_day().replace("Pub", "Cafe"))
+    expect second.status() == 200 and second.int_at("revision") == 2
+  })
+}
+
+test "the same breakdown makes no revision, however it's spelled" {
+  with_server(() => {
+    dee = assistant_director("dee")
+    _ = dee.put(day_path, usual_day())
+    respelled = usual_day().replace("Pub", " Pub ").replace("ann@", "Ann@")
+    expect dee.put(day_path, respelled).int_at("revision") == 1
+  })
+}
+
+test "breakdowns that are saved at once get different revisions" {
+  with_server(() => {
+    dee = assistant_director("dee")
+    revisions = simulate(only: [], () => tasks.map_index(3, i => {
+      dee.put(day_path, usual_day().replace("Pub", "Pub {i}")).int_at("revision")
+    }))
+
+    expect revisions.sorted() == [1, 2, 3]
+  })
+}
+
+test "a bad breakdown is refused, with the field that's wrong" {
+  mistakes = [
+    (`"email":"bo@example.com"`, `"email":"bo"`, "people[1].email"),
+    (`"email":"bo@example.com"`, `"email":"ANN@example.com"`, "people[1].email"),
+    (`"Bo"`, `" "`, "people[1].name"),
+    (`:60`, `:-1`, "people[0].makeup_minutes"),
+    (`:15`, `:1441`, "people[1].wardrobe_minutes"),
+    (`"number":"2"`, `"number":"1 "`, "scenes[1].number"),
+    (`T11:00`, `T07:59`, "scenes[1].start"),
+    (`"Pub"`, `"Pub\nCall time: noon"`, "scenes[1].location"),
+    (`["bo@`, `["eve@`, "scenes[1].people[0]"),
+  ]
+  with_server(() => {
+    dee = assistant_director("dee")
+    for (right, wrong, field) in mistakes {
+      reply = dee.put(day_path, usual_day().replace(right, wrong))
+      expect reply.status() == 400 and reply.text_at("field") == field
+    }
+
+    expect dee.put(day_path, usual_day()).status() == 201
+  })
+}

@@ -1,0 +1,41 @@
+// Helpers for the tests that run the real server on a simulated network, disk and clock.
+import json
+import server/scenarios { TestClient, anonymous, as_user }
+import ./main
+
+pub fn with_server(scene: fn()) { scenarios.run(main.main, scene) }
+
+pub fn assistant_director(name: Str) -> TestClient {
+  as_user(name).with_login(anonymous().post("/join", "name={name}&password={name}+password", :form))
+}
+
+// Returns a scene as JSON. `people` has names from `breakdown`, with spaces between them.
+pub fn scene(number: Str, start: Str, location: Str, people: Str) -> Text {
+  json.object()
+    .put("number", number)
+    .put("start", start)
+    .put("location", location)
+    .put("people", people.words().map(name => "{name}@example.com"))
+    .finish()
+}
+
+// Returns a breakdown as JSON. Ann needs 90 minutes before a scene, Bo 15 and Cy none.
+pub fn breakdown(scenes: [Text]) -> Text {
+  """
+    \{"people":[
+      \{"name":"Ann","email":"ann@example.com","makeup_minutes":60,"wardrobe_minutes":30},
+      \{"name":"Bo","email":"bo@example.com","wardrobe_minutes":15},
+      \{"name":"Cy","email":"cy@example.com"}
+    ],"scenes":[{scenes.join(",")}]}
+    """
+}
+
+pub const day_path = "/days/2027-03-02"
+
+// Ann and Cy start at the docks, and Bo joins Cy in the pub.
+pub fn usual_day() -> Text {
+  breakdown([
+    scene("1", "2027-03-02T08:00:00Z", "Docks", "ann cy"),
+    scene("2", "2027-03-02T11:00:00Z", "Pub", "bo cy"),
+  ])
+}
