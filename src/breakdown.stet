@@ -1,4 +1,5 @@
 // A day's breakdown: its scenes in shooting order, and the people they need.
+import ./local_time { LocalTime }
 
 // A person is known by their address, which has only one spelling.
 pub type Email = Text where it == it.lower_ascii()
@@ -12,10 +13,11 @@ pub data Person {
   wardrobe_minutes: LeadMinutes,
 }
 
-pub data Scene { number: Text, start: Moment, location: Text, people: Set<Email> }
+pub data Scene { number: Text, start: LocalTime, location: Text, people: Set<Email> }
 
-pub data Breakdown { people: List<Person>, scenes: List<Scene> }
-  where every i in 1..scenes.size { scenes[i - 1].start <= scenes[i].start }
+// `time_zone` is an IANA name, such as Europe/Berlin.
+pub data Breakdown { time_zone: Text, people: List<Person>, scenes: List<Scene> }
+  where every i in 1..scenes.size { scenes[i - 1].start.at <= scenes[i].start.at }
     and every i in 0..people.size {
       every j in 0..i { people[j].email != people[i].email }
     }

@@ -2,8 +2,12 @@
 import error
 import json { Json }
 import smtp
+import time { Date }
+import tzdata
 import unicode
+import zone { Zone }
 import ./breakdown { Breakdown, Email, LeadMinutes, Person, Scene }
+import ./local_time { LocalTime, Misread }
 
 pub const max_people = 1_000
 pub const max_scenes = 100
@@ -24,15 +28,19 @@ data PersonForm {
 }
 
 // `people` has the email address of everyone the scene needs.
-data SceneForm { number: Line, start: Moment, location: Line, people: List<Text> }
+data SceneForm { number: Line, start: Text, location: Line, people: List<Text> }
 
 type PeopleForm = List<PersonForm> where it.size <= max_people, "can have at most 1,000 people"
 type ScenesForm = List<SceneForm> where it.size <= max_scenes, "can have at most 100 scenes"
 
-pub data BreakdownForm is Json { people: PeopleForm, scenes: ScenesForm }
+pub data BreakdownForm is Json { time_zone: Text, people: PeopleForm, scenes: ScenesForm }
 
 // Fails with a 400 that names the first field that's wrong.
-pub fn BreakdownForm.read(self) -> Breakdown {
+pub fn BreakdownForm.read(self, date: Date) -> Breakdown {
+  // This keeps every call time well inside the calendar, and in zones with whole-minute offsets.
+  if not (2000 <= date.year <= 2999) { fail invalid("date", "must be in the years 2000 to 2999") }
+  local = tzdata.load(@time_zone) else fail invalid("time_zone", "isn't an IANA time zone")
+
   var people = List<Person>(), emails = Set<Email>()
   for i, form in @people {
     person = form.read("people[{i}]")
@@ -46,19 +54,19 @@ pub fn BreakdownForm.read(self) -> Breakdown {
 
   var scenes = List<Scene>()
   for i, form in @scenes {
-    scene = form.read("scenes[{i}]", emails)
+    scene = form.read("scenes[{i}]", date, local, emails)
     if scenes.any(earlier => earlier.number == scene.number) {
       fail invalid("scenes[{i}].number", "is already another scene's")
     }
 
-    if scenes.last() is some(previous) and scene.start < previous.start {
+    if scenes.last() is some(previous) and scene.start.at < previous.start.at {
       fail invalid("scenes[{i}].start", "is before the previous scene's start")
     }
 
     scenes.push(scene)
   }
 
-  Breakdown { people, scenes }
+  Breakdown { time_zone: @time_zone, people, scenes }
 }
 
 fn PersonForm.read(self, path: Str) -> Person {
@@ -72,7 +80,14 @@ fn PersonForm.read(self, path: Str) -> Person {
   }
 }
 
-fn SceneForm.read(self, path: Str, emails: Set<Email>) -> Scene {
+fn SceneForm.read(self, path: Str, date: Date, local: Zone, emails: Set<Email>) -> Scene {
+  start = LocalTime.parse(local, @start) catch e { fail invalid("{path}.start", explain(e)) }
+
+  // A night shoot runs on into the next date.
+  if time.days_between(date, start.date()) is not 0..=1 {
+    fail invalid("{path}.start", "must be on the shoot's date or the next")
+  }
+
   var people = Set<Email>()
   for i, written in @people {
     email = Email.of(written.lower_ascii()) else panic("it was put in lower case")
@@ -84,7 +99,16 @@ fn SceneForm.read(self, path: Str, emails: Set<Email>) -> Scene {
   }
 
   // Trimming keeps a stray space from counting as a change that needs a correction.
-  Scene { number: unicode.trim(@number), start: @start, location: unicode.trim(@location), people }
+  Scene { number: unicode.trim(@number), start, location: unicode.trim(@location), people }
+}
+
+fn explain(misread: Misread) -> error.Sentence {
+  match misread {
+    :malformed => "must be a local date and time, such as 2027-03-02T21:30"
+    :skipped => "is skipped when the clocks go forward"
+    :ambiguous => "comes twice when the clocks go back, so end it with its offset, such as +01:00"
+    :wrong_offset => "has an offset that the time zone doesn't have then"
+  }
 }
 
 fn invalid(field: Str, take reason: error.Sentence) -> error.Error {

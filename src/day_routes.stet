@@ -15,7 +15,7 @@ data Saved is Json { date: Date, revision: Int }
 
 // Saving the same breakdown again makes no new revision.
 fn save(caller: SignedIn<Text>, request: Request, date: Date, form: BreakdownForm) -> Response {
-  breakdown = request.compute(() => form.read())
+  breakdown = request.compute(() => form.read(date))
   database.write(request, caller, (state, _) => {
     latest = state.days.get(date)
     if latest is some(day) and day.breakdown == breakdown {

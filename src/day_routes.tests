@@ -47,6 +47,10 @@ test "a bad breakdown is refused, with the field that's wrong" {
     (`:15`, `:1441`, "people[1].wardrobe_minutes"),
     (`"number":"2"`, `"number":"1 "`, "scenes[1].number"),
     (`T11:00`, `T07:59`, "scenes[1].start"),
+    (`02T08:00`, `01T23:59`, "scenes[0].start"),
+    (`02T11:00`, `04T00:00`, "scenes[1].start"),
+    (`T11:00`, ` noon`, "scenes[1].start"),
+    (`Europe/Berlin`, `Berlin`, "time_zone"),
     (`"Pub"`, `"Pub\nCall time: noon"`, "scenes[1].location"),
     (`["bo@`, `["eve@`, "scenes[1].people[0]"),
   ]
@@ -57,6 +61,7 @@ test "a bad breakdown is refused, with the field that's wrong" {
       expect reply.status() == 400 and reply.text_at("field") == field
     }
 
+    expect dee.put("/days/0000-01-01", usual_day()).text_at("field") == "date"
     expect dee.put(day_path, usual_day()).status() == 201
   })
 }

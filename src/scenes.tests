@@ -22,7 +22,7 @@ pub fn scene(number: Str, start: Str, location: Str, people: Str) -> Text {
 // Returns a breakdown as JSON. Ann needs 90 minutes before a scene, Bo 15 and Cy none.
 pub fn breakdown(scenes: [Text]) -> Text {
   """
-    \{"people":[
+    \{"time_zone":"Europe/Berlin","people":[
       \{"name":"Ann","email":"ann@example.com","makeup_minutes":60,"wardrobe_minutes":30},
       \{"name":"Bo","email":"bo@example.com","wardrobe_minutes":15},
       \{"name":"Cy","email":"cy@example.com"}
@@ -35,7 +35,7 @@ pub const day_path = "/days/2027-03-02"
 // Ann and Cy start at the docks, and Bo joins Cy in the pub.
 pub fn usual_day() -> Text {
   breakdown([
-    scene("1", "2027-03-02T08:00:00Z", "Docks", "ann cy"),
-    scene("2", "2027-03-02T11:00:00Z", "Pub", "bo cy"),
+    scene("1", "2027-03-02T08:00", "Docks", "ann cy"),
+    scene("2", "2027-03-02T11:00", "Pub", "bo cy"),
   ])
 }

@@ -1,0 +1,22 @@
+import tzdata
+
+fn berlin() -> Zone { tzdata.load("Europe/Berlin") else panic("that's a zone") }
+
+fn reread(text: Str) -> Text { LocalTime.parse(berlin(), text).iso() }
+
+expect reread("2027-03-02T21:30") == "2027-03-02T21:30+01:00"
+expect reread("2027-07-02T21:30+02:00") == "2027-07-02T21:30+02:00"
+expect reread("2027-07-02T21:30+01:00") fails :wrong_offset
+
+expect reread(
+  each("", "21:30", "2027-03-02", "2027-02-30T08:00", "2027-03-02T08:00:30")
+) fails :malformed
+
+// The clocks go forward on 28 March, and back on 31 October.
+expect reread("2027-03-28T02:30") fails :skipped
+expect reread("2027-10-31T02:30") fails :ambiguous
+expect reread("2027-10-31T02:30+02:00") == "2027-10-31T02:30+02:00"
+expect reread("2027-10-31T02:30+01:00") == "2027-10-31T02:30+01:00"
+
+// In UTC, that's still the day before.
+expect "{LocalTime.parse(berlin(), "2027-03-03T00:30").date()}" == "2027-03-03"
