@@ -35,6 +35,18 @@ type ScenesForm = List<SceneForm> where it.size <= max_scenes, "can have at most
 
 pub data BreakdownForm is Json { time_zone: Text, people: PeopleForm, scenes: ScenesForm }
 
+pub fn BreakdownForm.of(breakdown: Breakdown) -> BreakdownForm {
+  BreakdownForm {
+    time_zone: breakdown.time_zone,
+    people: breakdown.people.map((Person { name, email, makeup_minutes, wardrobe_minutes }) => {
+      PersonForm { name, email, makeup_minutes, wardrobe_minutes }
+    }),
+    scenes: breakdown.scenes.map((Scene { number, start, location, people }) => {
+      SceneForm { number, start: start.iso(), location, people: people.keys() }
+    }),
+  }
+}
+
 // Fails with a 400 that names the first field that's wrong.
 pub fn BreakdownForm.read(self, date: Date) -> Breakdown {
   // This keeps every call time well inside the calendar, and in zones with whole-minute offsets.

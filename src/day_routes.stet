@@ -1,4 +1,5 @@
-// The routes for entering a day's breakdown.
+// The routes for entering and reading a day's breakdown.
+import error
 import json { Json }
 import time { Date }
 import server/http { Request, Response, SignedIn }
@@ -8,22 +9,47 @@ import ./day { Day }
 import ./state { database }
 
 pub fn add_routes(edit router: http.Router<Text>) {
+  router.read("GET /days", list)
+  router.read("GET /days/:date", show)
   router.with(http.Options { max_body: 4 << 20 }, group => group.write("PUT /days/:date", save))
 }
 
-data Saved is Json { date: Date, revision: Int }
+data DaySummary is Json { date: Date, revision: Int }
+data DayList is Json { days: List<DaySummary> }
+
+fn list(_: SignedIn<Text>, request: Request) -> DayList {
+  database.read(request, state => {
+    days =
+      state.days.all().map(row => DaySummary { date: row.key(), revision: row.value().revision })
+    DayList { days }
+  })
+}
+
+// The reply can be edited and sent back, with its ETag in If-Match.
+fn show(_: SignedIn<Text>, request: Request, date: Date) -> Response {
+  database.read(request, state => {
+    day = error.found(state.days.get(date))
+    http.json_of(200, BreakdownForm.of(day.breakdown)).header("etag", version(day).etag())
+  })
+}
+
+fn version(day: Day) -> http.Version { http.Version { tag: "{day.revision}" } }
 
 // Saving the same breakdown again makes no new revision.
 fn save(caller: SignedIn<Text>, request: Request, date: Date, form: BreakdownForm) -> Response {
   breakdown = request.compute(() => form.read(date))
   database.write(request, caller, (state, _) => {
     latest = state.days.get(date)
+    if request.check_preconditions(latest.map(day => version(day))) is :precondition_failed {
+      fail error.new(412, "someone else has changed the day", code: "stale_revision")
+    }
+
     if latest is some(day) and day.breakdown == breakdown {
-      return http.json_of(200, Saved { date, revision: day.revision })
+      return http.json_of(200, DaySummary { date, revision: day.revision })
     }
 
     revision = (latest?.revision else 0) + 1
     state.days.put(date, Day { revision, breakdown })
-    http.json_of(if revision == 1 { 201 } else { 200 }, Saved { date, revision })
+    http.json_of(if revision == 1 { 201 } else { 200 }, DaySummary { date, revision })
   })
 }

@@ -65,3 +65,31 @@ test "a bad breakdown is refused, with the field that's wrong" {
     expect dee.put(day_path, usual_day()).status() == 201
   })
 }
+
+test "days are listed by date, and a breakdown that's read can be sent back unchanged" {
+  with_server(() => {
+    dee = assistant_director("dee")
+    expect dee.get(day_path).status() == 404
+    _ = dee.put(day_path, usual_day())
+    _ = dee.put("/days/2027-03-01", usual_day())
+    expect dee.get("/days").body
+      == `{"days":[{"date":"2027-03-01","revision":1},{"date":"2027-03-02","revision":1}]}`
+
+    shown = dee.get(day_path)
+    expect shown.text_at("scenes.1.start") == "2027-03-02T11:00+01:00"
+    expect dee.put(day_path, shown.body).int_at("revision") == 1
+  })
+}
+
+test "of two edits that name the same revision, only one is saved" {
+  with_server(() => {
+    dee = assistant_director("dee")
+    _ = dee.put(day_path, usual_day())
+    careful = dee.with_header("if-match", dee.get(day_path).header("etag"))
+    statuses = simulate(only: [], () => {
+      tasks.map_index(2, i => careful.put(day_path, usual_day().replace("Pub", "Pub {i}")).status())
+    })
+
+    expect statuses.sorted() == [200, 412]
+  })
+}
