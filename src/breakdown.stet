@@ -1,4 +1,6 @@
 // A day's breakdown: its scenes in shooting order, and the people they need.
+import tzdata
+import zone { Zone }
 import ./local_time { LocalTime }
 
 // A person is known by their address, which has only one spelling.
@@ -14,6 +16,7 @@ pub data Person {
 }
 
 pub data Scene { number: Text, start: LocalTime, location: Text, people: Set<Email> }
+  where start.at >= Moment.epoch()  // so that counting back can't run off the calendar
 
 // `time_zone` is an IANA name, such as Europe/Berlin.
 pub data Breakdown { time_zone: Text, people: List<Person>, scenes: List<Scene> }
@@ -21,3 +24,7 @@ pub data Breakdown { time_zone: Text, people: List<Person>, scenes: List<Scene> 
     and every i in 0..people.size {
       every j in 0..i { people[j].email != people[i].email }
     }
+
+pub fn Breakdown.zone(self) -> Zone {
+  tzdata.load(@time_zone) else panic("a time zone is checked as it comes in")
+}

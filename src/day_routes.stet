@@ -5,6 +5,7 @@ import time { Date }
 import server/http { Request, Response, SignedIn }
 import server/verbs { Verbs }
 import ./breakdown_form { BreakdownForm }
+import ./call
 import ./day { Day }
 import ./state { database }
 
@@ -38,6 +39,7 @@ fn version(day: Day) -> http.Version { http.Version { tag: "{day.revision}" } }
 // Saving the same breakdown again makes no new revision.
 fn save(caller: SignedIn<Text>, request: Request, date: Date, form: BreakdownForm) -> Response {
   breakdown = request.compute(() => form.read(date))
+  calls = request.compute(() => call.all_calls(breakdown, breakdown.zone()))
   database.write(request, caller, (state, _) => {
     latest = state.days.get(date)
     if request.check_preconditions(latest.map(day => version(day))) is :precondition_failed {
@@ -49,7 +51,7 @@ fn save(caller: SignedIn<Text>, request: Request, date: Date, form: BreakdownFor
     }
 
     revision = (latest?.revision else 0) + 1
-    state.days.put(date, Day { revision, breakdown })
+    state.days.put(date, Day { revision, breakdown, calls })
     http.json_of(if revision == 1 { 201 } else { 200 }, DaySummary { date, revision })
   })
 }

@@ -6,7 +6,7 @@ import ./day { Revision }
 const date = Date { year: 2027, month: 3, day: 2 }
 
 fn empty_day(revision: Revision) -> Day {
-  Day { revision, breakdown: Breakdown { time_zone: "UTC", people: [], scenes: [] } }
+  Day { revision, breakdown: Breakdown { time_zone: "UTC", people: [], scenes: [] }, calls: Map() }
 }
 
 // Returns whether the rules allow this edit of a State that has revision 2 of one day.

@@ -1,0 +1,53 @@
+// Works back from a breakdown to each person's call.
+import zone { Zone }
+import ./breakdown { Breakdown, Email, Person }
+import ./local_time { LocalTime }
+
+// All that a person is told about their day, so any difference here calls for a correction.
+// `location` is where they report, and `scenes` has their scenes' numbers in shooting order.
+pub data Call { time: LocalTime, location: Text, scenes: List<Text> }
+
+// Returns none if no scene needs the person.
+pub fn call_for(breakdown: Breakdown, local: Zone, person: Person) -> Call? {
+  spec lead = 1m * (person.makeup_minutes + person.wardrobe_minutes)
+  claim (result is not none) == breakdown.scenes.any(scene => scene.people.has(person.email))
+  claim if result is some(call) {
+    breakdown.scenes.first_where(scene => scene.people.has(person.email)) is some(first)
+      and call.time.at + lead == first.start.at
+      and call.location == first.location
+      and call.scenes
+        == breakdown.scenes.filter(scene => scene.people.has(person.email)).map(it => it.number)
+  }
+
+  // Nobody is called too late to be ready for any of their scenes.
+  claim if result is some(call) {
+    every scene in breakdown.scenes {
+      if scene.people.has(person.email) { call.time.at + lead <= scene.start.at }
+    }
+  }
+
+  first = try breakdown.scenes.first_where(scene => scene.people.has(person.email))
+  at = first.start.at - 1m * person.makeup_minutes - 1m * person.wardrobe_minutes
+  var scenes = List<Text>()
+  for scene in breakdown.scenes {
+    if scene.people.has(person.email) { scenes.push(scene.number) }
+  }
+
+  Call { time: LocalTime.in_zone(local, at), location: first.location, scenes }
+}
+
+// Returns the call of everyone who has one. `local` is the breakdown's time zone.
+pub fn all_calls(breakdown: Breakdown, local: Zone) -> Map<Email, Call> {
+  claim every person in breakdown.people {
+    result.get(person.email) == call_for(breakdown, local, person)
+  }
+
+  claim every email, _ in result { breakdown.people.any(person => person.email == email) }
+
+  var calls = Map<Email, Call>()
+  for person in breakdown.people {
+    if call_for(breakdown, local, person) is some(call) { calls[person.email] = call }
+  }
+
+  calls
+}
