@@ -1,26 +1,27 @@
-// Signing up, logging in and leaving.
+// Accounts. Nobody signs themselves up, because an assistant director can have mail sent to any
+// address. The admin comes from the settings, and adds everyone else.
+import error
+import json { Json }
 import server/account
-import server/http { Anyone, NoLimit, Request, Response, SignedIn }
+import server/http { Anyone, NoLimit, Request, Response, SignedIn, Staff }
 import server/members
 import server/verbs { Verbs }
+import ./access { Role }
 import ./state { database }
 
 pub fn add_routes(edit router: http.Router<Text>) {
   router.write("POST /logout", log_out)
+  router.write("DELETE /accounts/:name", remove)
 
   // These hash a password, so they get a longer time limit.
   router.with(members.slow, group => {
-    group.write("POST /join", join)
     group.write("POST /login", log_in)
-    group.write("DELETE /me", leave)
+    group.write("POST /password", change_password)
+    group.write("POST /accounts", add)
   })
 }
 
-// server/members limits these two itself.
-fn join(_: Anyone<NoLimit>, request: Request) -> Response {
-  members.sign_up_by_name(request, database)
-}
-
+// server/members limits this itself.
 fn log_in(_: Anyone<NoLimit>, request: Request) -> Response {
   members.log_in_by_name(request, database)
 }
@@ -29,8 +30,34 @@ fn log_out(caller: SignedIn<Text>, request: Request) -> Response {
   members.log_out(request, caller, database)
 }
 
-// Ten minutes after logging in, a member has to send their password to do this.
-fn leave(caller: SignedIn<Text>, request: Request) -> Response {
-  password = account.password_if_sent(request)
-  members.delete_account(request, caller, password, database, password_grace: 600s)
+data PasswordChange is Json { old_password: account.Password, new_password: account.Password }
+
+fn change_password(caller: SignedIn<Text>, request: Request, form: PasswordChange) -> Response {
+  members.new_password(
+    request,
+    caller,
+    form.old_password,
+    form.new_password,
+    database,
+    (_, member) => { member.to_response() },
+  )
+}
+
+data NewAccount is Json { name: Text, password: Text, role: Role }
+
+fn add(admin: Staff<Text>, request: Request, form: NewAccount) -> Response {
+  hash = members.hash_password(form.password, database)
+  database.write(request, admin, (_, tx) => {
+    member = members.add_account(edit tx, form.name, hash, database)
+    members.set_role(edit tx, member.id, form.role.level, members.as_staff(admin), database)
+    http.json(201, json.object().put("name", member.name).finish())
+  })
+}
+
+fn remove(admin: Staff<Text>, request: Request, name: Str) -> Response {
+  database.write(request, admin, (_, tx) => {
+    member = error.found(tx.members.by_name(name))
+    members.remove_account(edit tx, member.id, members.as_staff(admin), database)
+    http.empty(204)
+  })
 }

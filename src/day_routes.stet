@@ -4,6 +4,7 @@ import json { Json }
 import time { Date }
 import server/http { Request, Response, SignedIn }
 import server/verbs { Verbs }
+import ./access { AssistantDirector }
 import ./breakdown_form { BreakdownForm }
 import ./call
 import ./day { Day }
@@ -37,10 +38,15 @@ fn show(_: SignedIn<Text>, request: Request, date: Date) -> Response {
 fn version(day: Day) -> http.Version { http.Version { tag: "{day.revision}" } }
 
 // Saving the same breakdown again makes no new revision.
-fn save(caller: SignedIn<Text>, request: Request, date: Date, form: BreakdownForm) -> Response {
+fn save(
+  director: AssistantDirector,
+  request: Request,
+  date: Date,
+  form: BreakdownForm,
+) -> Response {
   breakdown = request.compute(() => form.read(date))
   calls = request.compute(() => call.all_calls(breakdown, breakdown.zone()))
-  database.write(request, caller, (state, _) => {
+  database.write(request, director.caller, (state, _) => {
     latest = state.days.get(date)
     if request.check_preconditions(latest.map(day => version(day))) is :precondition_failed {
       fail error.new(412, "someone else has changed the day", code: "stale_revision")

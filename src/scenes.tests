@@ -3,11 +3,24 @@ import json
 import server/scenarios { TestClient, anonymous, as_user }
 import ./main
 
-pub fn with_server(scene: fn()) { scenarios.run(main.main, scene) }
-
-pub fn assistant_director(name: Str) -> TestClient {
-  as_user(name).with_login(anonymous().post("/join", "name={name}&password={name}+password", :form))
+pub fn with_server(scene: fn()) {
+  scenarios.run(main.main, settings: ["ADMIN_NAME=admin", "ADMIN_PASSWORD=admin password"], scene)
 }
+
+fn log_in(name: Str) -> TestClient {
+  as_user(name)
+    .with_login(anonymous().post("/login", "name={name}&password={name}+password", :form))
+}
+
+pub fn admin() -> TestClient { log_in("admin") }
+
+pub fn add_account(name: Str, role: Str) -> TestClient {
+  form = json.object().put("name", name).put("password", "{name} password").put("role", role)
+  expect admin().post("/accounts", form.finish()).status() == 201
+  log_in(name)
+}
+
+pub fn assistant_director(name: Str) -> TestClient { add_account(name, "assistant_director") }
 
 // Returns a scene as JSON. `people` has names from `breakdown`, with spaces between them.
 pub fn scene(number: Str, start: Str, location: Str, people: Str) -> Text {

@@ -2,6 +2,7 @@
 import time { Date }
 import server/saved_state { Tx }
 import server/store
+import ./access { Role }
 import ./day { Day }
 
 pub type State { pub days: store.Table<Date, Day> = store.Table() }
@@ -21,5 +22,9 @@ pub State is saved_state.Stored {
     })
 
     tx.guard_rule("a day is only changed by its next revision", revisions_count_up)
+
+    by_director =
+      days.all_changes(before.days, (_, _, _) => tx.role >= Role.assistant_director.level)
+    tx.guard_rule("only an assistant director changes a day", by_director)
   }
 }

@@ -10,10 +10,10 @@ fn empty_day(revision: Revision) -> Day {
 }
 
 // Returns whether the rules allow this edit of a State that has revision 2 of one day.
-fn is_allowed(make_edit: fn(edit State)) -> Bool {
+fn is_allowed(role: Role = :assistant_director, make_edit: fn(edit State)) -> Bool {
   var before = State {}
   before.days.put(date, empty_day(2))
-  var after = copy before, tx = saved_state.fake_tx("ann", Moment.epoch())
+  var after = copy before, tx = saved_state.fake_tx("ann", Moment.epoch(), role.level)
   make_edit(edit after)
   saved_state.run_rules(before, after, edit tx)
   tx.broken_rule is none
@@ -23,4 +23,8 @@ test "a day is only changed by its next revision" {
   expect is_allowed(state => state.days.put(date, empty_day(3)))
   expect not is_allowed(state => state.days.put(date, empty_day(each(1, 4))))
   expect not is_allowed(state => state.days.remove(date))
+}
+
+test "only an assistant director changes a day" {
+  expect not is_allowed(:office, state => state.days.put(date, empty_day(3)))
 }

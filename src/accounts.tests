@@ -1,0 +1,41 @@
+import server/scenarios { anonymous }
+import ./scenes { add_account, admin, assistant_director, day_path, usual_day, with_server }
+
+with scenarios
+
+test "the office reads days, and a stranger does nothing" {
+  with_server(() => {
+    _ = assistant_director("dee").put(day_path, usual_day())
+    office = add_account("olga", "office")
+    expect office.put(day_path, usual_day()).status() == 403
+    for path in ["/days", day_path] {
+      expect office.get(path).status() == 200
+      expect anonymous().get(path).status() == 401
+    }
+  })
+}
+
+test "only the admin adds and removes accounts" {
+  with_server(() => {
+    dee = assistant_director("dee")
+    eve = `{"name":"eve","password":"eve password","role":"office"}`
+    expect anonymous().post("/accounts", eve).status() == 401
+    expect dee.post("/accounts", eve).status() == 403
+    expect admin().post("/accounts", eve).status() == 201
+    expect admin().post("/accounts", eve).status() == 409
+
+    expect dee.delete("/accounts/eve").status() == 403
+    expect admin().delete("/accounts/admin").status() == 403
+    expect admin().delete("/accounts/dee").status() == 204
+    expect dee.get("/days").status() == 401
+  })
+}
+
+test "a new password replaces the one that the admin chose" {
+  with_server(() => {
+    change = `{"old_password":"dee password","new_password":"only dee knows"}`
+    expect assistant_director("dee").post("/password", change).status() == 200
+    expect anonymous().post("/login", `{"name":"dee","password":"dee password"}`).status() == 401
+    expect anonymous().post("/login", `{"name":"dee","password":"only dee knows"}`).status() == 200
+  })
+}
