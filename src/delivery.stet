@@ -1,0 +1,111 @@
+// What one person has been mailed about one day, and whether they need another mail.
+import json { Json }
+import server/store
+import ./call { Call }
+import ./day { Revision }
+
+// What a revision has to say to a person. With no call, it says that they aren't needed.
+pub data Letter { revision: Revision, call: Call? }
+
+// A letter that the relay accepted or, if it isn't confirmed, may have accepted.
+pub data Mailed { letter: Letter, is_confirmed: Bool }
+
+// `in_flight` is saved before the relay can accept the mail, so a crash can't lead to a second
+// copy.
+pub type Delivery {
+  pub readonly name: Text,
+  pub readonly last: Mailed? = none,
+  pub readonly in_flight: Letter? = none,
+  pub readonly failed_revision: Revision? = none,
+}
+  claim if @in_flight is some(letter) { letter.revision > (@last?.letter.revision else 0) }
+  // A revision stays used up, unless the relay is known not to have taken its mail.
+  claim every method except [take_back] { @used_revision() >= (old self).used_revision() }
+
+pub Delivery is store.Row
+pub Delivery is Equal
+
+pub fn Delivery.new(name: Str) -> Delivery { Delivery { name } }
+
+pub fn Delivery.rename(edit self, name: Str) { @name = name }
+
+// Returns the latest revision that the person may have been mailed, or 0.
+pub fn Delivery.used_revision(self) -> Int {
+  @in_flight?.revision else @last?.letter.revision else 0
+}
+
+pub type Status = accepted | waiting | sending | unconfirmed | failed
+pub Status is Json
+
+// What the person is sure to have been told last is `call`. Someone who has never been mailed takes
+// it that they aren't needed.
+spec fn Delivery.has_been_told(self, call: Call?) -> Bool {
+  @in_flight is none
+    and if @last is some(last) {
+      last.is_confirmed and last.letter.call == call
+    } else {
+      call is none
+    }
+}
+
+// Returns how far the person's mail for the `latest` revision has got. If their call is the same as
+// in the last mail that was accepted, that mail stands for this revision too.
+pub fn Delivery.status(self, latest: Letter) -> Status {
+  claim (result is :accepted) == @has_been_told(latest.call)
+
+  // Everyone else is due a mail, unless one is in flight or this revision's has had its turn.
+  claim (result is :waiting)
+    == (not @has_been_told(latest.call)
+      and @in_flight is none
+      and latest.revision > @used_revision()
+      and latest.revision > (@failed_revision else 0))
+
+  if @in_flight is not none { return :sending }
+  match @last {
+    none => if latest.call is none { return :accepted }
+    some(last) => {
+      if last.is_confirmed and last.letter.call == latest.call { return :accepted }
+      if last.letter.revision >= latest.revision { return :unconfirmed }
+    }
+  }
+
+  if (@failed_revision else 0) >= latest.revision { :failed } else { :waiting }
+}
+
+pub fn Delivery.is_due(self, latest: Letter) -> Bool { @status(latest) is :waiting }
+
+// Records that the relay is about to be given `letter`. Returns false if it mustn't be.
+pub fn Delivery.hand_over(edit self, letter: Letter) -> Bool {
+  claim result == (old self).is_due(letter)
+  claim if result { @in_flight == some(letter) and @last == old @last } else { self == old self }
+
+  // Nobody is mailed twice for a revision, or for an older one after a newer.
+  claim if result {
+    (old self).used_revision() < letter.revision == @used_revision()
+  }
+
+  if not @is_due(letter) { return false }
+  @in_flight = letter
+  true
+}
+
+// Records that the relay has accepted the letter in flight, or that nobody can tell if it has.
+pub fn Delivery.finish(edit self, is_confirmed: Bool) {
+  claim if old @in_flight is some(letter) {
+    @last == some(Mailed { letter, is_confirmed }) and @in_flight is none
+  } else {
+    self == old self
+  }
+
+  if @in_flight.take() is some(letter) { @last = Mailed { letter, is_confirmed } }
+}
+
+// Records that the relay certainly hasn't taken the letter in flight, so it can be tried again.
+pub fn Delivery.take_back(edit self) {
+  claim @in_flight is none and @last == old @last
+
+  @in_flight = none
+}
+
+// Stops trying to mail this revision. A later one is tried afresh.
+pub fn Delivery.give_up(edit self, revision: Revision) { @failed_revision = revision }
