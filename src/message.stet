@@ -1,0 +1,44 @@
+// The words of a person's mail.
+import time { Date }
+import zone
+import ./delivery { Delivery, Letter }
+
+pub data Message { subject: Text, text: Text }
+
+// The call's own date is always spelled out, since on a night shoot it may not be the shoot's.
+pub fn compose(date: Date, to: Delivery, letter: Letter) -> Message {
+  day = zone.format("%a %-d %b %Y", date.start_of_day())
+  is_correction = to.last is some(last) and last.letter.call != letter.call
+  prefix = if is_correction { "CORRECTION: " } else { "" }
+  (headline, details) = match letter.call {
+    some(call) => (
+      "call at {call.time.format("%H:%M on %a %-d %b")}",
+      """
+        Call time: {call.time.format("%A %-d %B %Y, %H:%M (UTC%:z)")}
+        Location: {call.location}
+        Scenes: {call.scenes.join(", ")}
+        """,
+    )
+    // This is also what an old address gets when a person's address is changed.
+    none => (
+      "no call",
+      """
+        You're no longer called for this day.
+        If this revision gives you a call at another email address, that call stands.
+        """,
+    )
+  }
+
+  Message {
+    subject: "{prefix}Shoot of {day}, revision {letter.revision}: {headline}",
+    text: """
+      {to.name},
+
+      {details}
+
+      This is revision {letter.revision} of the call sheet for {day}.
+      It replaces any earlier mail about that day.
+
+      """,
+  }
+}

@@ -1,0 +1,49 @@
+import tzdata
+import ./call { Call }
+import ./local_time { LocalTime }
+
+const date = Date { year: 2027, month: 3, day: 2 }
+
+fn call_at(time: Str) -> Call {
+  berlin = tzdata.load("Europe/Berlin") else panic("that's a zone")
+  Call { time: LocalTime.parse(berlin, time), location: "Docks", scenes: ["12A", "7"] }
+}
+
+fn told(take call: Call, is_confirmed: Bool) -> Delivery {
+  var delivery = Delivery("Ann")
+  expect delivery.hand_over(Letter { revision: 1, call })
+  delivery.finish(is_confirmed)
+  delivery
+}
+
+test "a first mail has the call's own date, its location and the scenes" {
+  message =
+    compose(date, Delivery("Ann"), Letter { revision: 1, call: call_at("2027-03-03T00:15") })
+  expect message.subject == "Shoot of Tue 2 Mar 2027, revision 1: call at 00:15 on Wed 3 Mar"
+  expect message.text == """
+    Ann,
+
+    Call time: Wednesday 3 March 2027, 00:15 (UTC+01:00)
+    Location: Docks
+    Scenes: 12A, 7
+
+    This is revision 1 of the call sheet for Tue 2 Mar 2027.
+    It replaces any earlier mail about that day.
+
+    """
+}
+
+test "a different call is a correction, and one that's sent again isn't" {
+  call = call_at("2027-03-02T06:30")
+  ann = told(call, is_confirmed: false)
+  expect compose(date, ann, Letter { revision: 2, call: call_at("2027-03-02T07:00") }).subject
+    == "CORRECTION: Shoot of Tue 2 Mar 2027, revision 2: call at 07:00 on Tue 2 Mar"
+  expect compose(date, ann, Letter { revision: 2, call }).subject.starts_with("Shoot of")
+}
+
+test "someone who is cut is told so" {
+  ann = told(call_at("2027-03-02T06:30"), is_confirmed: true)
+  message = compose(date, ann, Letter { revision: 2, call: none })
+  expect message.subject == "CORRECTION: Shoot of Tue 2 Mar 2027, revision 2: no call"
+  expect message.text.contains("You're no longer called for this day.")
+}
