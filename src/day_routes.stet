@@ -8,6 +8,7 @@ import ./access { AssistantDirector }
 import ./breakdown_form { BreakdownForm }
 import ./call
 import ./day { Day }
+import ./outbox
 import ./state { database }
 
 pub fn add_routes(edit router: http.Router<Text>) {
@@ -46,7 +47,7 @@ fn save(
 ) -> Response {
   breakdown = request.compute(() => form.read(date))
   calls = request.compute(() => call.all_calls(breakdown, breakdown.zone()))
-  database.write(request, director.caller, (state, _) => {
+  database.write(request, director.caller, (state, tx) => {
     latest = state.days.get(date)
     if request.check_preconditions(latest.map(day => version(day))) is :precondition_failed {
       fail error.new(412, "someone else has changed the day", code: "stale_revision")
@@ -57,7 +58,7 @@ fn save(
     }
 
     revision = (latest?.revision else 0) + 1
-    state.days.put(date, Day { revision, breakdown, calls })
+    outbox.publish(edit state, edit tx, date, Day { revision, breakdown, calls })
     http.json_of(if revision == 1 { 201 } else { 200 }, DaySummary { date, revision })
   })
 }

@@ -12,11 +12,15 @@ import server/saved_state
 import ./access { Role }
 import ./accounts
 import ./day_routes
+import ./mailer { Mailer }
 import ./state { database }
 
-fn add_routes(edit router: http.Router<Text>) {
+fn add_routes(edit router: http.Router<Text>, mailer: Mailer) {
+  from mailer
+
   accounts.add_routes(edit router)
   day_routes.add_routes(edit router)
+  router.background(() => mailer.run())
   router.health("/healthz", () => true)
 }
 
@@ -38,16 +42,18 @@ fn main() {
 
   // Check the settings first, since opening the data may upgrade it, and that can't be undone.
   http_config.validate(host)
+  _ = Mailer.from_settings()
   with saved_state.Store = database.open() {
     members.add_admin_from_env("ADMIN_NAME", "ADMIN_PASSWORD", database, Role.admin.level)
     cores.each(config.core_count(port), _ => {
+      mailer = Mailer.from_settings()
       http.serve(
         host,
         port,
         http_config,
         sign_in,
         http.coded_errors,
-        add_routes,
+        router => add_routes(edit router, mailer),
         store: database.upkeep(),
       )
     })

@@ -1,10 +1,16 @@
 // Helpers for the tests that run the real server on a simulated network, disk and clock.
 import json
-import server/scenarios { TestClient, anonymous, as_user }
+import server/scenarios { Checkpoint, TestClient, anonymous, as_user, mail_relay_address, wait }
 import ./main
 
 pub fn with_server(scene: fn()) {
-  scenarios.run(main.main, settings: ["ADMIN_NAME=admin", "ADMIN_PASSWORD=admin password"], scene)
+  settings: List<Text> = [
+    "ADMIN_NAME=admin",
+    "ADMIN_PASSWORD=admin password",
+    "SMTP={mail_relay_address("smtp")}",
+    "MAIL_FROM=calls@example.com",
+  ]
+  scenarios.run(main.main, settings: settings.map(it => it[..]), scene)
 }
 
 fn log_in(name: Str) -> TestClient {
@@ -51,4 +57,14 @@ pub fn usual_day() -> Text {
     scene("1", "2027-03-02T08:00", "Docks", "ann cy"),
     scene("2", "2027-03-02T11:00", "Pub", "bo cy"),
   ])
+}
+
+// Lets the mail go out, and returns the name in each recipient's address, sorted.
+pub fn mailed(since: Checkpoint) -> List<Text> {
+  wait(5s)
+  since.outgoing_calls("MAIL").map(mail => copy mail.text.trim_prefix("MAIL ").cut('@').0).sorted()
+}
+
+pub fn subjects(since: Checkpoint, name: Str) -> List<Text> {
+  since.outgoing_calls("MAIL {name}@example.com").map(mail => mail.header("subject"))
 }

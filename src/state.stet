@@ -3,19 +3,37 @@ import time { Date }
 import server/saved_state { Tx }
 import server/store
 import ./access { Role }
+import ./breakdown { Email }
 import ./day { Day }
+import ./delivery { Delivery, Letter }
 
-pub type State { pub days: store.Table<Date, Day> = store.Table() }
+pub type State {
+  pub days: store.Table<Date, Day> = store.Table(),
+  // There's a row for everyone who has had a call in any revision of the day.
+  pub deliveries: store.Table<(Date, Email), Delivery> = store.Table(),
+}
+
 pub State is store.Tables
 
 pub const database = saved_state.Database<State>.new()
 
+// Returns what the day's latest revision has to say to this person.
+pub fn State.latest_letter(self, date: Date, email: Email) -> Letter {
+  @days.read(date, day => Letter { revision: day.revision, call: day.calls.get(email) })
+    else panic("a day is never removed")
+}
+
+pub fn State.delivery(self, date: Date, email: Email) -> Delivery {
+  @deliveries.get((date, email)) else panic("a delivery is never removed")
+}
+
 pub State is saved_state.Stored {
   keeps_members = true
+  keeps_jobs = true
 
   fn rules(before: State, after: State, edit tx: Tx) {
     // A new table won't compile until it's listed here.
-    State { days } = after
+    State { days, deliveries } = after
 
     revisions_count_up = days.all_changes(before.days, (_, old_day, new_day) => {
       new_day is some(day) and day.revision - 1 == (old_day?.revision else 0)
@@ -26,5 +44,22 @@ pub State is saved_state.Stored {
     by_director =
       days.all_changes(before.days, (_, _, _) => tx.role >= Role.assistant_director.level)
     tx.guard_rule("only an assistant director changes a day", by_director)
+
+    remembered = deliveries.all_changes(before.deliveries, (_, old_row, new_row) => {
+      new_row is some(row)
+        and (old_row?.last is not some(was)
+          or row.last is some(now) and (now == was or now.letter.revision > was.letter.revision))
+    })
+
+    tx.guard_rule("a person's last mail is only replaced by a later revision's", remembered)
+
+    // This bounds the work of a revision, which looks at each of the day's deliveries.
+    within_limit =
+      days.all_changes(before.days, (date, _, _) => deliveries.count_under(date) <= 5_000)
+    tx.guard_rule(
+      "a day has at most 5,000 recipients",
+      within_limit,
+      message: "A day's revisions can call at most 5,000 different addresses.",
+    )
   }
 }

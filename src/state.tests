@@ -1,6 +1,8 @@
 // These tests break each rule in `State.rules` on purpose. The routes never do, so nothing else
 // would notice if a rule were weakened or removed.
 import ./breakdown { Breakdown }
+import ./call { Call }
+import ./local_time { LocalTime }
 import ./day { Revision }
 
 const date = Date { year: 2027, month: 3, day: 2 }
@@ -9,10 +11,20 @@ fn empty_day(revision: Revision) -> Day {
   Day { revision, breakdown: Breakdown { time_zone: "UTC", people: [], scenes: [] }, calls: Map() }
 }
 
-// Returns whether the rules allow this edit of a State that has revision 2 of one day.
+fn mailed(revision: Revision) -> Delivery {
+  call = Call { time: LocalTime { at: Moment.epoch(), utc_offset: 0 }, location: "Pub", scenes: [] }
+  var delivery = Delivery("Ann")
+  expect delivery.hand_over(Letter { revision, call })
+  delivery.finish(is_confirmed: true)
+  delivery
+}
+
+// Returns whether the rules allow this edit of a State that has revision 2 of one day, which
+// Ann has been mailed.
 fn is_allowed(role: Role = :assistant_director, make_edit: fn(edit State)) -> Bool {
   var before = State {}
   before.days.put(date, empty_day(2))
+  before.deliveries.put((date, "ann"), mailed(2))
   var after = copy before, tx = saved_state.fake_tx("ann", Moment.epoch(), role.level)
   make_edit(edit after)
   saved_state.run_rules(before, after, edit tx)
@@ -27,4 +39,19 @@ test "a day is only changed by its next revision" {
 
 test "only an assistant director changes a day" {
   expect not is_allowed(:office, state => state.days.put(date, empty_day(3)))
+}
+
+test "a person's last mail is only replaced by a later revision's" {
+  expect is_allowed(state => state.deliveries.put((date, "ann"), mailed(3)))
+  expect not is_allowed(state => state.deliveries.put((date, "ann"), mailed(1)))
+  expect not is_allowed(state => state.deliveries.put((date, "ann"), Delivery("Ann")))
+  expect not is_allowed(state => state.deliveries.remove((date, "ann")))
+}
+
+test "a day has at most 5,000 recipients" {
+  others = each(4_999, 5_000)
+  expect (others < 5_000) == is_allowed(state => {
+    state.days.put(date, empty_day(3))
+    for i in 0..others { state.deliveries.put((date, "{i}"), Delivery("Extra")) }
+  })
 }

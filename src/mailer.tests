@@ -1,0 +1,79 @@
+import server/scenarios { Checkpoint, checkpoint, last_as_reply, wait }
+import ./scenes {
+  assistant_director, breakdown, day_path, mailed, scene, subjects, usual_day, with_server,
+}
+
+with scenarios
+
+test "everyone is mailed their own call, and nobody else's" {
+  with_server(() => {
+    since = checkpoint()
+    _ = assistant_director("dee").put(day_path, usual_day())
+    expect mailed(since) == ["ann", "bo", "cy"]
+    expect subjects(since, "ann")
+      == ["Shoot of Tue 2 Mar 2027, revision 1: call at 06:30 on Tue 2 Mar"]
+
+    bos = last_as_reply(since.outgoing_calls("MAIL bo@example.com"))
+    expect bos.contains("Tuesday 2 March 2027, 10:45") and bos.contains("Location: Pub")
+    expect not bos.contains("ann@") and not bos.contains("Docks")
+  })
+}
+
+// Returns who gets a correction when the usual day is changed to this.
+fn corrected_by(revised: Str) -> List<Text> {
+  dee = assistant_director("dee")
+  _ = dee.put(day_path, usual_day())
+  wait(5s)
+  since = checkpoint()
+  expect dee.put(day_path, revised).int_at("revision") == 2
+  mailed(since)
+}
+
+test "a correction goes to just those whose call time, location or scenes changed" {
+  (revised, affected) = each(
+    (usual_day().replace("T11:00", "T12:00"), "bo"),
+    (usual_day().replace("T08:00", "T07:00"), "ann cy"),
+    (usual_day().replace("Pub", "Cafe"), "bo"),
+    (usual_day().replace(`"number":"2"`, `"number":"2A"`), "bo cy"),
+    (usual_day().replace(":60", ":45"), "ann"),
+    (usual_day().replace(":60", ":45").replace(":30", ":45"), ""),
+    (usual_day().replace(`"Ann"`, `"Annie"`), ""),
+    (usual_day().replace("ann@", "annie@"), "ann annie"),
+    (breakdown([scene("1", "2027-03-02T08:00", "Docks", "ann cy")]), "bo cy"),
+    (breakdown([]), "ann bo cy"),
+  )
+  with_server(() => { expect corrected_by(revised).join(" ") == affected })
+}
+
+test "scenes that swap places correct only the person who is in both" {
+  with_server(() => {
+    dee = assistant_director("dee")
+    (one, two) = (
+      scene("1", "2027-03-02T08:00", "Pub", "ann cy"),
+      scene("2", "2027-03-02T08:00", "Pub", "bo cy"),
+    )
+    _ = dee.put(day_path, breakdown([one, two]))
+    wait(5s)
+    since = checkpoint()
+    _ = dee.put(day_path, breakdown([two, one]))
+    expect mailed(since) == ["cy"]
+    expect last_as_reply(since.outgoing_calls("MAIL")).contains("Scenes: 2, 1")
+  })
+}
+
+test "someone who is cut is told once, and again if they're put back" {
+  with_server(() => {
+    dee = assistant_director("dee")
+    since = checkpoint()
+    for day in [usual_day(), breakdown([]), breakdown([]).replace("Cy", "Cyd"), usual_day()] {
+      _ = dee.put(day_path, day)
+      wait(5s)
+    }
+
+    expect subjects(since, "bo") == [
+      "Shoot of Tue 2 Mar 2027, revision 1: call at 10:45 on Tue 2 Mar",
+      "CORRECTION: Shoot of Tue 2 Mar 2027, revision 2: no call",
+      "CORRECTION: Shoot of Tue 2 Mar 2027, revision 4: call at 10:45 on Tue 2 Mar",
+    ]
+  })
+}
