@@ -1,19 +1,22 @@
-// The routes for entering and reading a day's breakdown.
+// The routes for entering and reading a day's breakdown, and for downloading its sheet.
 import error
 import json { Json }
 import time { Date }
 import server/http { Request, Response, SignedIn }
+import server/sheets
 import server/verbs { Verbs }
 import ./access { AssistantDirector }
 import ./breakdown_form { BreakdownForm }
 import ./call
 import ./day { Day }
 import ./outbox
+import ./sheet
 import ./state { database }
 
 pub fn add_routes(edit router: http.Router<Text>) {
   router.read("GET /days", list)
   router.read("GET /days/:date", show)
+  router.read("GET /days/:date/sheet.csv", download)
   router.with(http.Options { max_body: 4 << 20 }, group => group.write("PUT /days/:date", save))
 }
 
@@ -33,6 +36,15 @@ fn show(_: SignedIn<Text>, request: Request, date: Date) -> Response {
   database.read(request, state => {
     day = error.found(state.days.get(date))
     http.json_of(200, BreakdownForm.of(day.breakdown)).header("etag", version(day).etag())
+  })
+}
+
+fn download(_: SignedIn<Text>, request: Request, date: Date) -> Response {
+  database.read(request, state => {
+    day = error.found(state.days.get(date))
+    deliveries = state.deliveries.all().under(date).map(row => (row.key().1, row.value()))
+    name = "call-sheet-{date}-revision-{day.revision}.csv"
+    sheets.download(name, sheet.write(date, day, deliveries))
   })
 }
 

@@ -1,5 +1,4 @@
 // What one person has been mailed about one day, and whether they need another mail.
-import json { Json }
 import server/store
 import ./call { Call }
 import ./day { Revision }
@@ -35,11 +34,10 @@ pub fn Delivery.used_revision(self) -> Int {
 }
 
 pub type Status = accepted | waiting | sending | unconfirmed | failed
-pub Status is Json
 
 // What the person is sure to have been told last is `call`. Someone who has never been mailed takes
 // it that they aren't needed.
-spec fn Delivery.has_been_told(self, call: Call?) -> Bool {
+pub spec fn Delivery.has_been_told(self, call: Call?) -> Bool {
   @in_flight is none
     and if @last is some(last) {
       last.is_confirmed and last.letter.call == call

@@ -1,4 +1,5 @@
 // Helpers for the tests that run the real server on a simulated network, disk and clock.
+import csv
 import json
 import server/scenarios { Checkpoint, TestClient, anonymous, as_user, mail_relay_address, wait }
 import ./main
@@ -50,6 +51,7 @@ pub fn breakdown(scenes: [Text]) -> Text {
 }
 
 pub const day_path = "/days/2027-03-02"
+pub const sheet_path = "/days/2027-03-02/sheet.csv"
 
 // Ann and Cy start at the docks, and Bo joins Cy in the pub.
 pub fn usual_day() -> Text {
@@ -67,4 +69,9 @@ pub fn mailed(since: Checkpoint) -> List<Text> {
 
 pub fn subjects(since: Checkpoint, name: Str) -> List<Text> {
   since.outgoing_calls("MAIL {name}@example.com").map(mail => mail.header("subject"))
+}
+
+// Returns each row of the sheet as its name and its mark.
+pub fn marks(client: TestClient) -> List<Text> {
+  csv.rows(client.get(sheet_path).body, ',')[1..].map(row => "{row[2]}: {row[9]}")
 }

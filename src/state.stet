@@ -53,6 +53,13 @@ pub State is saved_state.Stored {
 
     tx.guard_rule("a person's last mail is only replaced by a later revision's", remembered)
 
+    // The sheet and the mail both go by the deliveries, so someone without one would be missed.
+    all_tracked = days.all_changes(before.days, (date, _, new_day) => {
+      new_day is not some(day) or day.calls.all((email, _) => deliveries.has((date, email)))
+    })
+
+    tx.guard_rule("everyone who has a call has a delivery", all_tracked)
+
     // This bounds the work of a revision, which looks at each of the day's deliveries.
     within_limit =
       days.all_changes(before.days, (date, _, _) => deliveries.count_under(date) <= 5_000)

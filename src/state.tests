@@ -7,14 +7,19 @@ import ./day { Revision }
 
 const date = Date { year: 2027, month: 3, day: 2 }
 
+const pub_call = Call {
+  time: LocalTime { at: Moment.epoch(), utc_offset: 0 },
+  location: "Pub",
+  scenes: [],
+}
+
 fn empty_day(revision: Revision) -> Day {
   Day { revision, breakdown: Breakdown { time_zone: "UTC", people: [], scenes: [] }, calls: Map() }
 }
 
 fn mailed(revision: Revision) -> Delivery {
-  call = Call { time: LocalTime { at: Moment.epoch(), utc_offset: 0 }, location: "Pub", scenes: [] }
   var delivery = Delivery("Ann")
-  expect delivery.hand_over(Letter { revision, call })
+  expect delivery.hand_over(Letter { revision, call: pub_call })
   delivery.finish(is_confirmed: true)
   delivery
 }
@@ -54,4 +59,10 @@ test "a day has at most 5,000 recipients" {
     state.days.put(date, empty_day(3))
     for i in 0..others { state.deliveries.put((date, "{i}"), Delivery("Extra")) }
   })
+}
+
+test "everyone who has a call has a delivery" {
+  email: Email = each("ann", "bo")
+  day = Day { ..empty_day(3), calls: Map.of_pairs([(email, pub_call)]) }
+  expect is_allowed(state => state.days.put(date, day)) == (email == "ann")
 }

@@ -1,0 +1,50 @@
+import server/scenarios { anonymous, set_peer, wait }
+import ./scenes {
+  add_account, assistant_director, breakdown, day_path, marks, scene, sheet_path, usual_day,
+  with_server,
+}
+
+with scenarios
+
+test "the office downloads the latest revision of a night shoot" {
+  with_server(() => {
+    (dee, office) = (assistant_director("dee"), add_account("olga", "office"))
+    expect office.get(sheet_path).status() == 404
+    _ = dee.put(day_path, usual_day())
+    _ = dee.put(day_path, breakdown([
+      scene("3-4", "2027-03-03T00:30", "=Docks", "ann cy"),
+      scene("5", "2027-03-03T02:00", "Pub, upstairs", "bo cy"),
+    ]))
+    wait(5s)
+
+    expect anonymous().get(sheet_path).status() == 401
+    download = office.get(sheet_path)
+    expect download.header("content-disposition").contains("call-sheet-2027-03-02-revision-2.csv")
+    expect csv.rows(download.body, ',').map(row => row.join("|")) == [
+      "Shoot date|Revision|Name|Email|Call date|Call time|Zone|Location|Scenes|Mail",
+      "2027-03-02|2|Ann|ann@example.com|2027-03-02|23:00|UTC+01:00|'=Docks|'3-4|accepted",
+      "2027-03-02|2|Cy|cy@example.com|2027-03-03|00:30|UTC+01:00|'=Docks|'3-4, 5|accepted",
+      "2027-03-02|2|Bo|bo@example.com|2027-03-03|01:45|UTC+01:00|Pub, upstairs|5|accepted",
+    ]
+  })
+}
+
+test "those whom a revision affects are marked until their mail is accepted" {
+  with_server(() => {
+    dee = assistant_director("dee")
+    _ = dee.put(day_path, usual_day())
+    wait(5s)
+
+    // Bo's scene is cut, which changes Cy's list too.
+    set_peer("smtp", :down)
+    _ = dee.put(day_path, breakdown([scene("1", "2027-03-02T08:00", "Docks", "ann cy")]))
+    wait(5s)
+    expect marks(dee)
+      == ["Ann: accepted", "Cy: NOT ACCEPTED: still trying", "Bo: NOT ACCEPTED: still trying"]
+    expect dee.get(sheet_path).body.contains(`"bo@example.com","","no call"`)
+
+    set_peer("smtp", :ok)
+    wait(2m)
+    expect marks(dee) == ["Ann: accepted", "Cy: accepted"]
+  })
+}
