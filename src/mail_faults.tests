@@ -1,0 +1,136 @@
+// What happens to the mail when the relay, the disk or the server itself fails.
+import tasks
+import server/scenarios {
+  Checkpoint, TestClient, becomes_true, checkpoint, kill, move_clock, power_loss, send_sigterm,
+  set_peer, start, wait,
+}
+import ./scenes {
+  assistant_director, day_path, mailed, marks, sheet_path, subjects, usual_day, with_server,
+}
+
+with scenarios
+
+// Bo's scene starts at this hour, and his call is a quarter of an hour before.
+fn bo_at(hour: Int) -> Text { usual_day().replace("T11:00", "T{hour}:00") }
+
+// Returns a director whose usual day has been mailed.
+fn day_mailed() -> TestClient {
+  dee = assistant_director("dee")
+  _ = dee.put(day_path, usual_day())
+  wait(5s)
+  dee
+}
+
+fn bos_mark(dee: TestClient) -> Text { marks(dee)[2].trim_prefix("Bo: ") }
+
+test "after an outage, only the latest revision is mailed, and only if it differs" {
+  last_hour = each(11, 13)
+  with_server(() => {
+    (dee, since) = (day_mailed(), checkpoint())
+    set_peer("smtp", :down)
+    for hour in [12, last_hour] { _ = dee.put(day_path, bo_at(hour)) }
+    power_loss()
+    start([])
+
+    set_peer("smtp", :ok)
+    wait(2m)
+    expect mailed(since).join(" ") == if last_hour == 11 { "" } else { "bo" }
+    expect subjects(since, "bo").all(subject => subject.contains("revision 3: call at 12:45"))
+    expect bos_mark(dee) == "accepted"
+  })
+}
+
+test "a change that's undone while the relay has its mail is corrected back" {
+  with_server(() => {
+    (dee, since) = (day_mailed(), checkpoint())
+    set_peer("smtp", :slow(10s))
+    _ = dee.put(day_path, bo_at(12))
+    wait(2s)
+    _ = dee.put(day_path, usual_day())
+    expect bos_mark(dee) == "NOT ACCEPTED: still trying"
+
+    wait(30s)
+    expect subjects(since, "bo").map(subject => copy subject.split(':').get(2) else "")
+      == [" call at 11", " call at 10"]
+    expect bos_mark(dee) == "accepted"
+  })
+}
+
+test "a mail that the relay never confirms isn't sent again" {
+  is_killed = each(false, true)
+  with_server(() => {
+    (dee, since) = (day_mailed(), checkpoint())
+    set_peer("smtp", if is_killed { :stall } else { :drop })
+    _ = dee.put(day_path, bo_at(12))
+    wait(2s)
+    set_peer("smtp", :ok)
+    if is_killed {
+      kill()
+      start([])
+    }
+
+    wait(5m)
+    expect mailed(since) == ["bo"] and bos_mark(dee) == "NOT ACCEPTED: may have been sent"
+  })
+}
+
+test "a shutdown waits for the relay's answer" {
+  with_server(() => {
+    (dee, since) = (day_mailed(), checkpoint())
+    set_peer("smtp", :slow(10s))
+    _ = dee.put(day_path, bo_at(12))
+    wait(2s)
+    send_sigterm()
+    start([])
+    expect mailed(since) == ["bo"] and bos_mark(dee) == "accepted"
+  })
+}
+
+test "a refused mail is marked at once, and a deferred one after three days" {
+  is_refused = each(true, false)
+  with_server(() => {
+    (dee, since) = (day_mailed(), checkpoint())
+    set_peer("smtp", :status(if is_refused { 550 } else { 451 }))
+    _ = dee.put(day_path, bo_at(12))
+    wait(2s)
+    if not is_refused {
+      expect bos_mark(dee) == "NOT ACCEPTED: still trying"
+      move_clock(72h)
+      wait(6m)
+    }
+
+    set_peer("smtp", :ok)
+    expect mailed(since).is_empty() and bos_mark(dee) == "NOT ACCEPTED: failed"
+  })
+}
+
+fn revisions_mailed(since: Checkpoint, name: Str) -> List<Int> {
+  subjects(since, name).map(subject => {
+    subject.cut_text("revision ").1?.cut(':').0.to_int() else panic("a subject has its revision")
+  })
+}
+
+test "whatever fails while two directors revise a day, nobody is mailed twice or misled" {
+  set_time_limit(5m)
+  with_server(() => {
+    since = checkpoint()
+    directors = [day_mailed(), assistant_director("dan")]
+    simulate(() => {
+      _ = tasks.map_index(2, i => directors[i].put(day_path, bo_at(12 + i)))
+      wait(2s)
+    })
+
+    dee = directors[0]
+    expect becomes_true(20m, () => bos_mark(dee) != "NOT ACCEPTED: still trying")
+    expect revisions_mailed(since, "ann") == [1] and revisions_mailed(since, "cy") == [1]
+    revisions = revisions_mailed(since, "bo")
+    for i in 1..revisions.size { expect revisions[i - 1] < revisions[i] }
+
+    // Unless the sheet marks him, Bo's last mail has the time that the sheet does.
+    if bos_mark(dee) == "accepted" {
+      told = subjects(since, "bo").last()?.cut_text("call at ").1?.first_bytes(5)
+        else panic("he was mailed")
+      expect dee.get(sheet_path).body.contains("\"bo@example.com\",\"2027-03-02\",\"{told}\"")
+    }
+  })
+}
