@@ -8,6 +8,7 @@ test "the office reads days, and a stranger does nothing" {
     _ = assistant_director("dee").put(day_path, usual_day())
     office = add_account("olga", "office")
     expect office.put(day_path, usual_day()).status() == 403
+    expect office.post("{day_path}/resend", "").status() == 403
     for path in ["/days", day_path] {
       expect office.get(path).status() == 200
       expect anonymous().get(path).status() == 401

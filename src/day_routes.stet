@@ -17,6 +17,7 @@ pub fn add_routes(edit router: http.Router<Text>) {
   router.read("GET /days", list)
   router.read("GET /days/:date", show)
   router.read("GET /days/:date/sheet.csv", download)
+  router.write("POST /days/:date/resend", resend)
   router.with(http.Options { max_body: 4 << 20 }, group => group.write("PUT /days/:date", save))
 }
 
@@ -72,5 +73,25 @@ fn save(
     revision = (latest?.revision else 0) + 1
     outbox.publish(edit state, edit tx, date, Day { revision, breakdown, calls })
     http.json_of(if revision == 1 { 201 } else { 200 }, DaySummary { date, revision })
+  })
+}
+
+// Nobody is mailed twice for a revision, so another try for those whose mail failed or wasn't
+// confirmed takes a new one. Nobody else's call differs, so nobody else is mailed.
+fn resend(director: AssistantDirector, request: Request, date: Date) -> Response {
+  database.write(request, director.caller, (state, tx) => {
+    var day = error.found(state.days.get(date))
+    is_needed = state.deliveries.all().under(date).to_list().any((((_, email), delivery)) => {
+      delivery.status(day.letter_to(email)) is :failed | :unconfirmed
+    })
+
+    if not is_needed {
+      return http.json_of(200, DaySummary { date, revision: day.revision })
+    }
+
+    day.revision += 1
+    reply = DaySummary { date, revision: day.revision }
+    outbox.publish(edit state, edit tx, date, day)
+    http.json_of(200, reply)
   })
 }

@@ -1,10 +1,7 @@
 // What one person has been mailed about one day, and whether they need another mail.
 import server/store
 import ./call { Call }
-import ./day { Revision }
-
-// What a revision has to say to a person. With no call, it says that they aren't needed.
-pub data Letter { revision: Revision, call: Call? }
+import ./day { Letter, Revision }
 
 // A letter that the relay accepted or, if it isn't confirmed, may have accepted.
 pub data Mailed { letter: Letter, is_confirmed: Bool }

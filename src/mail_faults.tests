@@ -104,6 +104,25 @@ test "a refused mail is marked at once, and a deferred one after three days" {
   })
 }
 
+test "a resend is a new revision, for just those whose mail failed or wasn't confirmed" {
+  is_refused = each(true, false)
+  with_server(() => {
+    dee = day_mailed()
+    set_peer("smtp", if is_refused { :status(550) } else { :drop })
+    _ = dee.put(day_path, bo_at(12))
+    wait(2s)
+
+    set_peer("smtp", :ok)
+    since = checkpoint()
+    for _ in 0..2 {
+      expect dee.post("{day_path}/resend", "").int_at("revision") == 3
+    }
+
+    expect mailed(since) == ["bo"] and revisions_mailed(since, "bo") == [3]
+    expect bos_mark(dee) == "accepted"
+  })
+}
+
 fn revisions_mailed(since: Checkpoint, name: Str) -> List<Int> {
   subjects(since, name).map(subject => {
     subject.cut_text("revision ").1?.cut(':').0.to_int() else panic("a subject has its revision")

@@ -8,8 +8,8 @@ import server/jobs { Queue }
 import server/mail
 import server/rules
 import server/saved_state { Tx }
-import ./day { Revision }
-import ./delivery { Delivery, Letter }
+import ./day { Letter, Revision }
+import ./delivery { Delivery }
 import ./message
 import ./outbox { Outbox, Recipient }
 import ./state { State, database }

@@ -1,13 +1,14 @@
 // The words of a person's mail.
 import time { Date }
 import zone
-import ./delivery { Delivery, Letter }
+import ./day { Letter }
+import ./delivery { Delivery }
 
 pub data Message { subject: Text, text: Text }
 
 // The call's own date is always spelled out, since on a night shoot it may not be the shoot's.
 pub fn compose(date: Date, to: Delivery, letter: Letter) -> Message {
-  day = zone.format("%a %-d %b %Y", date.start_of_day())
+  shoot = zone.format("%a %-d %b %Y", date.start_of_day())
   is_correction = to.last is some(last) and last.letter.call != letter.call
   prefix = if is_correction { "CORRECTION: " } else { "" }
   (headline, details) = match letter.call {
@@ -30,13 +31,13 @@ pub fn compose(date: Date, to: Delivery, letter: Letter) -> Message {
   }
 
   Message {
-    subject: "{prefix}Shoot of {day}, revision {letter.revision}: {headline}",
+    subject: "{prefix}Shoot of {shoot}, revision {letter.revision}: {headline}",
     text: """
       {to.name},
 
       {details}
 
-      This is revision {letter.revision} of the call sheet for {day}.
+      This is revision {letter.revision} of the call sheet for {shoot}.
       It replaces any earlier mail about that day.
 
       """,

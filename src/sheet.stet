@@ -4,7 +4,7 @@ import time { Date }
 import ./breakdown { Email }
 import ./call { Call }
 import ./day { Day }
-import ./delivery { Delivery, Letter, Status }
+import ./delivery { Delivery, Status }
 
 data Line { name: Text, email: Email, call: Call?, status: Status }
 
@@ -18,10 +18,10 @@ fn line_for(day: Day, email: Email, delivery: Delivery) -> Line? {
       and (mark(line.status) == "accepted") == is_told
   }
 
-  call = copy day.calls.get(email)
-  status = delivery.status(Letter { revision: day.revision, call })
-  if call is none and status is :accepted { return none }
-  Line { name: delivery.name, email, call, status }
+  letter = day.letter_to(email)
+  status = delivery.status(letter)
+  if letter.call is none and status is :accepted { return none }
+  Line { name: delivery.name, email, call: letter.call, status }
 }
 
 table mark(status: Status) -> Str {

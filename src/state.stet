@@ -4,8 +4,8 @@ import server/saved_state { Tx }
 import server/store
 import ./access { Role }
 import ./breakdown { Email }
-import ./day { Day }
-import ./delivery { Delivery, Letter }
+import ./day { Day, Letter }
+import ./delivery { Delivery }
 
 pub type State {
   pub days: store.Table<Date, Day> = store.Table(),
@@ -19,8 +19,7 @@ pub const database = saved_state.Database<State>.new()
 
 // Returns what the day's latest revision has to say to this person.
 pub fn State.latest_letter(self, date: Date, email: Email) -> Letter {
-  @days.read(date, day => Letter { revision: day.revision, call: day.calls.get(email) })
-    else panic("a day is never removed")
+  @days.read(date, day => day.letter_to(email)) else panic("a day is never removed")
 }
 
 pub fn State.delivery(self, date: Date, email: Email) -> Delivery {
