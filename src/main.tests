@@ -1,0 +1,115 @@
+// Tests of the whole server that make up their own requests.
+import server/access_test { Customer }
+import server/request_search
+import server/scenarios { checkpoint, last_as_reply }
+import ./scenes {
+  add_account, admin, assistant_director, breakdown, day_path, mailed, marks, scene, usual_day,
+  with_server,
+}
+
+with scenarios
+
+// The choices are few, so that a revision often leaves someone's day as it was.
+type Half = Int where 0 <= it <= 2
+data PlannedScene { number: Half, half_hours_later: Half, is_indoors: Bool, needs: [Bool; 3] }
+type Plan = List<PlannedScene> where it.size <= 3
+type Plans = List<Plan> where it.size <= 4
+
+const cast: List<(Text, Int)> = [("ann", 90), ("bo", 15), ("cy", 0)]
+
+// A scene of a night shoot. `start` is in minutes from the midnight before it.
+data NightScene { number: Text, start: Int, location: Text, people: List<Text> }
+
+fn night_of(plan: Plan) -> List<NightScene> {
+  var night = List<NightScene>(), start = 23 * 60 + 30
+  for planned in plan {
+    number = "{planned.number}"
+    if night.any(it => it.number == number) { continue }
+    start += 30 * planned.half_hours_later
+    var people = List<Text>()
+    for i, (name, _) in cast {
+      if planned.needs[i] { people.push(name) }
+    }
+
+    night.push(NightScene {
+      number,
+      start,
+      location: if planned.is_indoors { "Pub" } else { "Docks" },
+      people,
+    })
+  }
+
+  night
+}
+
+fn clock(minutes: Int) -> Text {
+  "{(minutes / 60 % 24).zero_pad(2)}:{(minutes % 60).zero_pad(2)}"
+}
+
+// The spec's rule in plain minutes. It returns the lines that a person's mail has to have.
+fn expected_lines(night: [NightScene], name: Str, lead: Int) -> List<Text> {
+  theirs = night.filter(it => it.people.has(name))
+  first = theirs.first() else return ["no longer called"]
+  minutes = first.start - lead
+  date = if minutes < 24 * 60 { "Tuesday 2" } else { "Wednesday 3" }
+  [
+    "Call time: {date} March 2027, {clock(minutes)} ",
+    "Location: {first.location}\n",
+    "Scenes: {theirs.map(it => it.number).join(", ")}\n",
+  ]
+}
+
+test "each revision of a night shoot mails exactly those whose day changed" (plans: Plans) {
+  set_time_limit(5m)
+  with_server(() => {
+    dee = assistant_director("dee")
+    var last_mailed = Map.of(cast, ((name, lead)) => (name, expected_lines([], name, lead)))
+    for plan in plans {
+      (night, since) = (night_of(plan), checkpoint())
+      scenes_json = night.map(it => {
+        start = "2027-03-0{2 + it.start / (24 * 60)}T{clock(it.start)}"
+        scene(it.number, start, it.location, it.people.join(" "))
+      })
+
+      expect dee.put(day_path, breakdown(scenes_json)).status() is 200 | 201
+
+      recipients = mailed(since)
+      var affected = List<Text>()
+      for (name, lead) in cast {
+        lines = expected_lines(night, name, lead)
+        if last_mailed.get(name) == lines { continue }
+        affected.push(name)
+        mail = last_as_reply(since.outgoing_calls("MAIL {name}@example.com"))
+        expect lines.all(line => mail.body.contains(line))
+        last_mailed[name] = lines
+      }
+
+      expect recipients == affected
+      called = cast.count(((name, _)) => night.any(it => it.people.has(name)))
+      expect marks(dee).size == called and marks(dee).all(mark => mark.ends_with(": accepted"))
+    }
+  })
+}
+
+// Everyone works on the one production, so the two "customers" share everything.
+fn set_up(name: Str) -> Customer {
+  (director, office) = (assistant_director(name), add_account("{name}-office", "office"))
+  spare = assistant_director("{name}-spare")
+  _ = director.put(day_path, usual_day().replace("Pub", "{name}'s pub"))
+  Customer {
+    people: [director, office],
+    staff: [admin()],
+    staff_only: ["/accounts/*"],
+    refused: [(office, "POST PUT DELETE /days/*")],
+    leavers: [(spare, admin().new_request("DELETE", "/accounts/{name}-spare", ""))],
+  }
+}
+
+test "each route refuses those who may not use it" {
+  set_time_limit(5m)
+  access_test.run(with_server, set_up, [:shared("/*")])
+}
+
+test "no sequence of requests breaks a rule" (seed: request_search.Seed) {
+  request_search.run(with_server, seed, set_up)
+}
