@@ -9,10 +9,13 @@ import zone { Zone }
 import ./breakdown { Breakdown, Email, LeadMinutes, Person, Scene }
 import ./local_time { LocalTime, Misread }
 
-pub const max_people = 1_000
-pub const max_scenes = 100
+const max_people = 1_000
+const max_scenes = 100
 
 type Line = Text where is_line(it), "must be one line of 1 to 200 characters"
+
+// Every call repeats its scenes' numbers, so these have to be short.
+type SceneNumber = Line where it.char_count() <= 20, "can have at most 20 characters"
 
 fn is_line(text: Str) -> Bool {
   not unicode.trim(text).is_empty()
@@ -27,8 +30,10 @@ data PersonForm {
   wardrobe_minutes: LeadMinutes = 0,
 }
 
+type Addresses = List<Text> where it.size <= max_people, "can have at most 1,000 people"
+
 // `people` has the email address of everyone the scene needs.
-data SceneForm { number: Line, start: Text, location: Line, people: List<Text> }
+data SceneForm { number: SceneNumber, start: Text, location: Line, people: Addresses }
 
 type PeopleForm = List<PersonForm> where it.size <= max_people, "can have at most 1,000 people"
 type ScenesForm = List<SceneForm> where it.size <= max_scenes, "can have at most 100 scenes"

@@ -18,7 +18,10 @@ pub fn add_routes(edit router: http.Router<Text>) {
   router.read("GET /days/:date", show)
   router.read("GET /days/:date/sheet.csv", download)
   router.write("POST /days/:date/resend", resend)
-  router.with(http.Options { max_body: 4 << 20 }, group => group.write("PUT /days/:date", save))
+  router.with(
+    http.Options { max_body: 8 << 20, cpu: 2s },
+    group => group.write("PUT /days/:date", save),
+  )
 }
 
 data DaySummary is Json { date: Date, revision: Int }

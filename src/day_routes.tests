@@ -46,6 +46,7 @@ test "a bad breakdown is refused, with the field that's wrong" {
     (`:60`, `:-1`, "people[0].makeup_minutes"),
     (`:15`, `:1441`, "people[1].wardrobe_minutes"),
     (`"number":"2"`, `"number":"1 "`, "scenes[1].number"),
+    (`"number":"2"`, `"number":"123456789012345678901"`, "scenes[1].number"),
     (`T11:00`, `T07:59`, "scenes[1].start"),
     (`02T08:00`, `01T23:59`, "scenes[0].start"),
     (`02T11:00`, `04T00:00`, "scenes[1].start"),
