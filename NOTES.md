@@ -7,8 +7,8 @@
   moves in time or place and keeps its order, they get no correction. Their mail says nothing about
   those times and places, so it doesn't go stale.
 - **What if the relay never says whether it took a mail?** "Nobody is mailed twice" wins: it isn't
-  sent again for that revision, and the sheet marks the person `unconfirmed`. We then don't know
-  what they were last mailed, so the next revision mails them even if their call is the same.
+  sent again for that revision, and the sheet marks them "may have been sent". We then don't
+  know what they were last mailed, so the next revision mails them even if their call is the same.
 - **Who uses one server?** We take it as one production, with one sheet for each date. Nobody can
   sign themselves up, since an account can send mail to any address.
 
@@ -22,3 +22,25 @@
 4. The last mail that I'm sent is never older than one that I was sent before.
 5. The download shows the latest revision, and marks me until my mail for it has been accepted.
 6. Only an assistant director changes a day, and only the production's accounts see one.
+
+## Other rules
+
+- Scenes are listed in shooting order, so none starts before the one above it. Reordering them means
+  giving them new start times too, unless they start together.
+- A scene starts on the shoot's date or the next, and a shoot is in the years 2000 to 2999.
+- A start that the clocks skip is refused. One that they show twice needs its offset, as in `+01:00`.
+- Lead times are elapsed minutes, from 0 to 1,440 each, and are 0 if they're left out.
+- A call time also differs if it's the same instant but the day's new time zone shows it differently.
+- A person is known by their email address, in lower case and ASCII. Two people can't share one.
+- Changing someone's address sends their call to the new one, and "no longer called" to the old one.
+- Someone who was mailed a call and is then in no scene is told so. They stay on the sheet, as
+  "no call", until that mail is accepted.
+- A day can't be deleted. To cancel it, save it with no scenes.
+- Editing a day that has passed mails corrections, as for any other.
+- Mail that hasn't gone yet is replaced by the latest revision's, or dropped if the change is undone.
+- Mail that the relay defers, or that can't reach it, is retried for three days and then marked as
+  failed. A refused address is marked at once. Each later revision tries those people again.
+- A day has at most 1,000 people and 100 scenes, in 8 MiB of JSON, and calls at most 5,000 addresses
+  over all its revisions.
+- Names and locations are one line of up to 200 characters, and scene numbers of up to 20. Spaces
+  around them are dropped, and no two of a day's scenes have the same number.
