@@ -1,4 +1,5 @@
 // Works back from a breakdown to each person's call.
+import time
 import zone { Zone }
 import ./breakdown { Breakdown, Email, Person }
 import ./local_time { LocalTime }
@@ -24,6 +25,15 @@ pub fn call_for(breakdown: Breakdown, local: Zone, person: Person) -> Call? {
     every scene in breakdown.scenes {
       if scene.people.has(person.email) { call.time.at + lead <= scene.start.at }
     }
+  }
+
+  // The call is shown as the clocks on set are at the call itself, and not at the scene. So its
+  // date is the one there, even across midnight or a clock change.
+  claim if result is some(call) {
+    call.time.utc_offset == local.offset_at(call.time.at).seconds
+      and if call.time.at.ms() <= time.max_millis {
+        call.time.date() == local.to_local(call.time.at).date
+      }
   }
 
   first = try breakdown.scenes.first_where(scene => scene.people.has(person.email))

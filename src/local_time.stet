@@ -7,7 +7,7 @@ import zone { Zone }
 pub data LocalTime { at: Moment, utc_offset: zone.OffsetSeconds }
 
 pub fn LocalTime.in_zone(local: Zone, at: Moment) -> LocalTime {
-  claim result.at == at
+  claim result.at == at and result.utc_offset == local.offset_at(at).seconds
 
   LocalTime { at, utc_offset: local.offset_at(at).seconds }
 }
