@@ -8,17 +8,23 @@ import ./local_time { LocalTime }
 // `location` is where they report, and `scenes` has their scenes' numbers in shooting order.
 pub data Call { time: LocalTime, location: Text, scenes: List<Text> }
 
-// Returns none if no scene needs the person.
-pub fn call_for(breakdown: Breakdown, local: Zone, person: Person) -> Call? {
-  spec lead = 1m * (person.makeup_minutes + person.wardrobe_minutes)
-  claim (result is not none) == breakdown.scenes.any(scene => scene.people.has(person.email))
-  claim if result is some(call) {
-    breakdown.scenes.first_where(scene => scene.people.has(person.email)) is some(first)
+// The spec's rule for a person's call, apart from the time zone that it's shown in.
+pub spec fn is_right(given: Call?, breakdown: Breakdown, person: Person) -> Bool {
+  lead = 1m * (person.makeup_minutes + person.wardrobe_minutes)
+  match breakdown.scenes.first_where(scene => scene.people.has(person.email)) {
+    none => given is none
+    some(first) => given is some(call)
       and call.time.at + lead == first.start.at
       and call.location == first.location
       and call.scenes
         == breakdown.scenes.filter(scene => scene.people.has(person.email)).map(it => it.number)
   }
+}
+
+// Returns none if no scene needs the person.
+pub fn call_for(breakdown: Breakdown, local: Zone, person: Person) -> Call? {
+  spec lead = 1m * (person.makeup_minutes + person.wardrobe_minutes)
+  claim is_right(result, breakdown, person)
 
   // Nobody is called too late to be ready for any of their scenes.
   claim if result is some(call) {

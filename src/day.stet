@@ -1,15 +1,51 @@
 // A shoot day, as of its latest revision.
+import server/store
 import ./breakdown { Breakdown, Email }
 import ./call { Call }
 
 pub type Revision = Int where it >= 1
 
 // The calls are worked out once and stored, so that newer time zone data can't change a revision.
-pub data Day { revision: Revision, breakdown: Breakdown, calls: Map<Email, Call> }
+// That's also why their offsets from UTC are claimed by `new`, and not here.
+pub type Day {
+  pub readonly revision: Revision,
+  pub readonly breakdown: Breakdown,
+  pub readonly calls: Map<Email, Call>,
+}
+  // The calls are this breakdown's, and there are no others.
+  // allow(slow-guard): they're tested once, at startup, and a day has at most 1,000 people.
+  claim every person in @breakdown.people {
+    call.is_right(@calls.get(person.email), @breakdown, person)
+  }
+  // allow(slow-guard): as above.
+  claim every email, _ in @calls { @breakdown.people.any(person => person.email == email) }
+
+pub Day is store.Row
+pub Day is Equal
+
+// Returns the breakdown as a day's first revision.
+pub fn Day.new(take breakdown: Breakdown) -> Day {
+  claim result.revision == 1 and identical(result.breakdown, breakdown)
+  claim every _, each_call in result.calls {
+    each_call.time.utc_offset == breakdown.zone().offset_at(each_call.time.at).seconds
+  }
+
+  calls = call.all_calls(breakdown, breakdown.zone())
+  Day { revision: 1, breakdown, calls }
+}
+
+pub fn Day.as_revision(take self, revision: Revision) -> Day {
+  claim result.revision == revision
+  claim identical(result.breakdown, @breakdown) and identical(result.calls, @calls)
+
+  Day { ..self, revision }
+}
 
 // What a revision has to say to a person. With no call, it says that they aren't needed.
 pub data Letter { revision: Revision, call: Call? }
 
 pub fn Day.letter_to(self, email: Email) -> Letter {
+  claim result.revision == @revision and result.call == @calls.get(email)
+
   Letter { revision: @revision, call: @calls.get(email) }
 }

@@ -7,7 +7,6 @@ import server/sheets
 import server/verbs { Verbs }
 import ./access { AssistantDirector }
 import ./breakdown_form { BreakdownForm }
-import ./call
 import ./day { Day }
 import ./outbox
 import ./sheet
@@ -61,20 +60,19 @@ fn save(
   date: Date,
   form: BreakdownForm,
 ) -> Response {
-  breakdown = request.compute(() => form.read(date))
-  calls = request.compute(() => call.all_calls(breakdown, breakdown.zone()))
+  edited = request.compute(() => Day(form.read(date)))
   database.write(request, director.caller, (state, tx) => {
     latest = state.days.get(date)
     if request.check_preconditions(latest.map(day => version(day))) is :precondition_failed {
       fail error.new(412, "someone else has changed the day", code: "stale_revision")
     }
 
-    if latest is some(day) and day.breakdown == breakdown {
+    if latest is some(day) and day.breakdown == edited.breakdown {
       return http.json_of(200, DaySummary { date, revision: day.revision })
     }
 
     revision = (latest?.revision else 0) + 1
-    outbox.publish(edit state, edit tx, date, Day { revision, breakdown, calls })
+    outbox.publish(edit state, edit tx, date, edited.as_revision(revision))
     http.json_of(if revision == 1 { 201 } else { 200 }, DaySummary { date, revision })
   })
 }
@@ -83,7 +81,7 @@ fn save(
 // confirmed takes a new one. Nobody else's call differs, so nobody else is mailed.
 fn resend(director: AssistantDirector, request: Request, date: Date) -> Response {
   database.write(request, director.caller, (state, tx) => {
-    var day = error.found(state.days.get(date))
+    day = error.found(state.days.get(date))
     is_needed = state.deliveries.all().under(date).to_list().any((((_, email), delivery)) => {
       delivery.status(day.letter_to(email)) is :failed | :unconfirmed
     })
@@ -92,9 +90,8 @@ fn resend(director: AssistantDirector, request: Request, date: Date) -> Response
       return http.json_of(200, DaySummary { date, revision: day.revision })
     }
 
-    day.revision += 1
-    reply = DaySummary { date, revision: day.revision }
-    outbox.publish(edit state, edit tx, date, day)
-    http.json_of(200, reply)
+    revision = day.revision + 1
+    outbox.publish(edit state, edit tx, date, day.as_revision(revision))
+    http.json_of(200, DaySummary { date, revision })
   })
 }

@@ -1,6 +1,6 @@
 // These tests break each rule in `State.rules` on purpose. The routes never do, so nothing else
 // would notice if a rule were weakened or removed.
-import ./breakdown { Breakdown }
+import ./breakdown { Breakdown, Person, Scene }
 import ./call { Call }
 import ./local_time { LocalTime }
 import ./day { Revision }
@@ -10,11 +10,18 @@ const date = Date { year: 2027, month: 3, day: 2 }
 const pub_call = Call {
   time: LocalTime { at: Moment.epoch(), utc_offset: 0 },
   location: "Pub",
-  scenes: [],
+  scenes: ["1"],
 }
 
 fn empty_day(revision: Revision) -> Day {
-  Day { revision, breakdown: Breakdown { time_zone: "UTC", people: [], scenes: [] }, calls: Map() }
+  Day(Breakdown { time_zone: "UTC", people: [], scenes: [] }).as_revision(revision)
+}
+
+// Returns a day on which this person has `pub_call`.
+fn day_calling(email: Email, revision: Revision) -> Day {
+  person = Person { name: "Ann", email, makeup_minutes: 0, wardrobe_minutes: 0 }
+  scene = Scene { number: "1", start: pub_call.time, location: "Pub", people: Set.of([email]) }
+  Day(Breakdown { time_zone: "UTC", people: [person], scenes: [scene] }).as_revision(revision)
 }
 
 fn mailed(revision: Revision) -> Delivery {
@@ -63,6 +70,6 @@ test "a day has at most 5,000 recipients" {
 
 test "everyone who has a call has a delivery" {
   email: Email = each("ann", "bo")
-  day = Day { ..empty_day(3), calls: Map.of_pairs([(email, pub_call)]) }
+  day = day_calling(email, 3)
   expect is_allowed(state => state.days.put(date, day)) == (email == "ann")
 }
