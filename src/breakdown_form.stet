@@ -54,6 +54,26 @@ pub fn BreakdownForm.of(breakdown: Breakdown) -> BreakdownForm {
 
 // Fails with a 400 that names the first field that's wrong.
 pub fn BreakdownForm.read(self, date: Date) -> Breakdown {
+  // Nobody is dropped, and everyone has the lead times that were entered.
+  claim if succeeds {
+    result.time_zone == @time_zone
+      and result.people.size == @people.size
+      and every i in 0..@people.size { @people[i].is_read_as(result.people[i]) }
+  }
+
+  // The scenes keep their order, and need the people that were entered.
+  claim if succeeds {
+    result.scenes.size == @scenes.size
+      and every i in 0..@scenes.size { @scenes[i].is_read_as(result.scenes[i]) }
+  }
+
+  // Calls are worked out for the day's people, so anyone else in a scene would be missed.
+  claim if succeeds {
+    every scene in result.scenes {
+      every email in scene.people { result.people.any(person => person.email == email) }
+    }
+  }
+
   // This keeps every call time well inside the calendar, and in zones with whole-minute offsets.
   if not (2000 <= date.year <= 2999) { fail invalid("date", "must be in the years 2000 to 2999") }
   local = tzdata.load(@time_zone) else fail invalid("time_zone", "isn't an IANA time zone")
@@ -86,7 +106,22 @@ pub fn BreakdownForm.read(self, date: Date) -> Breakdown {
   Breakdown { time_zone: @time_zone, people, scenes }
 }
 
+spec fn PersonForm.is_read_as(self, person: Person) -> Bool {
+  person.email == @email.lower_ascii()
+    and person.makeup_minutes == @makeup_minutes
+    and person.wardrobe_minutes == @wardrobe_minutes
+}
+
+spec fn SceneForm.is_read_as(self, scene: Scene) -> Bool {
+  scene.number == unicode.trim(@number)
+    and scene.location == unicode.trim(@location)
+    and every written in @people { scene.people.any(email => email == written.lower_ascii()) }
+    and every email in scene.people { @people.any(written => email == written.lower_ascii()) }
+}
+
 fn PersonForm.read(self, path: Str) -> Person {
+  claim if succeeds { @is_read_as(result) }
+
   email = Email.of(@email.lower_ascii()) else panic("it was put in lower case")
   if smtp.Address.parse(email) is none { fail invalid("{path}.email", "isn't an email address") }
   Person {
@@ -98,6 +133,10 @@ fn PersonForm.read(self, path: Str) -> Person {
 }
 
 fn SceneForm.read(self, path: Str, date: Date, local: Zone, emails: Set<Email>) -> Scene {
+  claim if succeeds {
+    @is_read_as(result) and every email in result.people { emails.has(email) }
+  }
+
   start = LocalTime.parse(local, @start) catch e { fail invalid("{path}.start", explain(e)) }
 
   // A night shoot runs on into the next date.
