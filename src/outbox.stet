@@ -1,9 +1,11 @@
 // The queue of mail. A person has at most one job for a day, so their mails go one at a time and in
 // order. A job doesn't say what to send, since that's whatever is due when it runs.
+import error
 import json { Json }
 import time { Date }
 import server/jobs
 import server/saved_state { Tx }
+import ./access { Role }
 import ./breakdown { Email }
 import ./day { Day }
 import ./delivery { Delivery }
@@ -21,19 +23,46 @@ pub Outbox is jobs.Queue {
 
 // Saves a day's next revision, and queues mail for everyone whom it affects.
 pub fn publish(edit state: State, edit tx: Tx, date: Date, take day: Day) {
-  for person in day.breakdown.people {
+  // The routes have checked this too, but a proof only sees the role that the change has.
+  if tx.role < Role.assistant_director.level { fail error.forbidden() }
+
+  add_deliveries(edit state, date, day)
+  state.days.put(date, day)
+
+  // This includes those who were in an earlier revision and aren't in this one.
+  for (_, email) in state.deliveries.all().under(date).keys() {
+    queue_if_due(state, edit tx, Recipient { date, email })
+  }
+}
+
+// Gives a delivery to everyone who is called for the first time, and updates the others' names.
+fn add_deliveries(edit state: State, date: Date, day: Day) {
+  claim identical(state.days, old state.days)
+  claim every email, _ in day.calls { state.deliveries.row((date, email)) is not none }
+  claim keeps_mail(old state, state)
+
+  for done, person in day.breakdown.people {
+    invariant keeps_mail(old state, state)
+    invariant every earlier in day.breakdown.people[..done] {
+      if day.calls.has(earlier.email) { state.deliveries.row((date, earlier.email)) is not none }
+    }
+
     key = (date, person.email)
     is_known = state.deliveries.update(key, delivery => delivery.rename(person.name))
     if not is_known and day.calls.has(person.email) {
       state.deliveries.insert(key, Delivery(person.name))
     }
   }
+}
 
-  state.days.put(date, day)
-
-  // This includes those who were in an earlier revision and aren't in this one.
-  for (_, email) in state.deliveries.all().under(date).keys() {
-    queue_if_due(state, edit tx, Recipient { date, email })
+// No delivery is removed, and nothing changes in what anyone has been mailed.
+spec fn keeps_mail(before: State, after: State) -> Bool {
+  every key: (Date, Email) {
+    match (before.deliveries.row(key), after.deliveries.row(key)) {
+      (some(was), some(now)) => now.last == was.last and now.in_flight == was.in_flight
+      (none, some(now)) => now.last is none and now.in_flight is none
+      (was, none) => was is none
+    }
   }
 }
 

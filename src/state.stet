@@ -38,11 +38,14 @@ pub State is saved_state.Stored {
       new_day is some(day) and day.revision - 1 == (old_day?.revision else 0)
     })
 
-    tx.guard_rule("a day is only changed by its next revision", revisions_count_up)
+    kept_revisions_count_up =
+      tx.keeps_rule("a day is only changed by its next revision", revisions_count_up)
+    proved require kept_revisions_count_up
 
     by_director =
       days.all_changes(before.days, (_, _, _) => tx.role >= Role.assistant_director.level)
-    tx.guard_rule("only an assistant director changes a day", by_director)
+    kept_by_director = tx.keeps_rule("only an assistant director changes a day", by_director)
+    proved require kept_by_director
 
     remembered = deliveries.all_changes(before.deliveries, (_, old_row, new_row) => {
       new_row is some(row)
@@ -50,14 +53,17 @@ pub State is saved_state.Stored {
           or row.last is some(now) and (now == was or now.letter.revision > was.letter.revision))
     })
 
-    tx.guard_rule("a person's last mail is only replaced by a later revision's", remembered)
+    kept_remembered =
+      tx.keeps_rule("a person's last mail is only replaced by a later revision's", remembered)
+    proved require kept_remembered
 
     // The sheet and the mail both go by the deliveries, so someone without one would be missed.
     all_tracked = days.all_changes(before.days, (date, _, new_day) => {
       new_day is not some(day) or day.calls.all((email, _) => deliveries.has((date, email)))
     })
 
-    tx.guard_rule("everyone who has a call has a delivery", all_tracked)
+    kept_all_tracked = tx.keeps_rule("everyone who has a call has a delivery", all_tracked)
+    proved require kept_all_tracked
 
     // This bounds the work of a revision, which looks at each of the day's deliveries.
     within_limit =
