@@ -7,16 +7,18 @@ import ./day { Letter, Revision }
 pub data Mailed { letter: Letter, is_confirmed: Bool }
 
 // `in_flight` is saved before the relay can accept the mail, so a crash can't lead to a second
-// copy.
+// copy. `times_declined` lets `State.rules` tell a mail that was taken back from one that was lost.
 pub type Delivery {
   pub readonly name: Text,
   pub readonly last: Mailed? = none,
   pub readonly in_flight: Letter? = none,
   pub readonly failed_revision: Revision? = none,
+  pub readonly times_declined: Int = 0,
 }
   claim if @in_flight is some(letter) { letter.revision > (@last?.letter.revision else 0) }
   // A revision stays used up, unless the relay is known not to have taken its mail.
   claim every method except [take_back] { @used_revision() >= (old self).used_revision() }
+  claim every method except [take_back] { @times_declined == old @times_declined }
 
 pub Delivery is store.Row
 pub Delivery is Equal
@@ -99,7 +101,7 @@ pub fn Delivery.finish(edit self, is_confirmed: Bool) {
 pub fn Delivery.take_back(edit self) {
   claim @in_flight is none and @last == old @last
 
-  @in_flight = none
+  if @in_flight.take() is not none { @times_declined += 1 }
 }
 
 // Stops trying to mail this revision. A later one is tried afresh.

@@ -5,7 +5,7 @@ import server/store
 import ./access { Role }
 import ./breakdown { Email }
 import ./day { Day, Letter }
-import ./delivery { Delivery }
+import ./delivery { Delivery, Mailed }
 
 pub type State {
   pub days: store.Table<Date, Day> = store.Table(),
@@ -57,6 +57,37 @@ pub State is saved_state.Stored {
       tx.keeps_rule("a person's last mail is only replaced by a later revision's", remembered)
     proved require kept_remembered
 
+    // The next three rules follow a mail from start to end. Together with the claims on Delivery,
+    // they leave only one way to use a revision twice, which is to take back a declined mail.
+    owed = deliveries.all_changes(before.deliveries, ((date, email), old_row, new_row) => {
+      letter = new_row?.in_flight else return true
+      if old_row?.in_flight is some(earlier) { return letter == earlier }
+      is_news(letter, old_row?.last)
+        and days.read(date, day => is_latest(letter, day, email)) == true
+    })
+
+    kept_owed = tx.keeps_rule("a mail starts only with news of the person's latest call", owed)
+    proved require kept_owed
+
+    landed = deliveries.all_changes(before.deliveries, (_, old_row, new_row) => {
+      was = old_row else return true
+      letter = was.in_flight else return true
+      new_row is some(row)
+        and (row.in_flight == letter
+          or row.last?.letter == letter
+          or row.times_declined > was.times_declined)
+    })
+
+    kept_landed = tx.keeps_rule("a mail in flight is only forgotten if it's declined", landed)
+    proved require kept_landed
+
+    sent = deliveries.all_changes(before.deliveries, (_, old_row, new_row) => {
+      new_row?.last is not some(last) or old_row?.last == last or old_row?.in_flight == last.letter
+    })
+
+    kept_sent = tx.keeps_rule("a mail is only recorded as sent if it was in flight", sent)
+    proved require kept_sent
+
     // The sheet and the mail both go by the deliveries, so someone without one would be missed.
     all_tracked = days.all_changes(before.days, (date, _, new_day) => {
       new_day is not some(day) or day.calls.all((email, _) => deliveries.has((date, email)))
@@ -74,4 +105,16 @@ pub State is saved_state.Stored {
       message: "A day's revisions can call at most 5,000 different addresses.",
     )
   }
+}
+
+// The rules don't call `Delivery.is_due` or `Day.letter_to`, or a slip there would be in both.
+fn is_news(letter: Letter, last: Mailed?) -> Bool {
+  match last {
+    some(mailed) => mailed.letter.call != letter.call or not mailed.is_confirmed
+    none => letter.call is not none
+  }
+}
+
+fn is_latest(letter: Letter, day: Day, email: Email) -> Bool {
+  letter.revision == day.revision and letter.call == day.calls.get(email)
 }

@@ -24,23 +24,43 @@ fn day_calling(email: Email, revision: Revision) -> Day {
   Day(Breakdown { time_zone: "UTC", people: [person], scenes: [scene] }).as_revision(revision)
 }
 
-fn mailed(revision: Revision) -> Delivery {
-  var delivery = Delivery("Ann")
-  expect delivery.hand_over(Letter { revision, call: pub_call })
-  delivery.finish(is_confirmed: true)
-  delivery
+const cut = Letter { revision: 2, call: none }
+
+fn sending(take delivery: Delivery, letter: Letter) -> Delivery {
+  var started = delivery
+  expect started.hand_over(letter)
+  started
 }
 
-// Returns whether the rules allow this edit of a State that has revision 2 of one day, which
-// Ann has been mailed.
-fn is_allowed(role: Role = :assistant_director, make_edit: fn(edit State)) -> Bool {
+fn finished(take delivery: Delivery, is_confirmed: Bool = true) -> Delivery {
+  var ended = delivery
+  ended.finish(is_confirmed)
+  ended
+}
+
+fn mailed(revision: Revision) -> Delivery {
+  finished(sending(Delivery("Ann"), Letter { revision, call: pub_call }))
+}
+
+// Returns the rule that this edit breaks, or "". The State has revision 2 of one day, in which
+// nobody is called.
+fn broken_by(anns: Delivery, role: Role = :assistant_director, make_edit: fn(edit State)) -> Text {
   var before = State {}
   before.days.put(date, empty_day(2))
-  before.deliveries.put((date, "ann"), mailed(2))
+  before.deliveries.put((date, "ann"), anns)
   var after = copy before, tx = saved_state.fake_tx("ann", Moment.epoch(), role.level)
   make_edit(edit after)
   saved_state.run_rules(before, after, edit tx)
-  tx.broken_rule is none
+  tx.broken_rule.map(rule => "{rule.text()}") else ""
+}
+
+fn is_allowed(role: Role = :assistant_director, make_edit: fn(edit State)) -> Bool {
+  broken_by(finished(sending(mailed(1), cut)), role, make_edit).is_empty()
+}
+
+// Returns the rule that's broken if Ann's delivery is replaced, or "".
+fn broken_by_step(was: Delivery, now: Delivery) -> Text {
+  broken_by(was, state => state.deliveries.put((date, "ann"), now))
 }
 
 test "a day is only changed by its next revision" {
@@ -54,10 +74,47 @@ test "only an assistant director changes a day" {
 }
 
 test "a person's last mail is only replaced by a later revision's" {
-  expect is_allowed(state => state.deliveries.put((date, "ann"), mailed(3)))
-  expect not is_allowed(state => state.deliveries.put((date, "ann"), mailed(1)))
-  expect not is_allowed(state => state.deliveries.put((date, "ann"), Delivery("Ann")))
-  expect not is_allowed(state => state.deliveries.remove((date, "ann")))
+  rule = "a person's last mail is only replaced by a later revision's"
+  expect broken_by_step(sending(mailed(1), cut), finished(sending(mailed(1), cut))) == ""
+  expect broken_by_step(mailed(2), mailed(1)) == rule
+  expect broken_by_step(mailed(2), Delivery("Ann")) == rule
+  expect broken_by(mailed(2), state => state.deliveries.remove((date, "ann"))) == rule
+}
+
+test "a mail starts only with news of the person's latest call" {
+  rule = "a mail starts only with news of the person's latest call"
+  expect broken_by_step(mailed(1), sending(mailed(1), cut)) == ""
+
+  // The revision is wrong, and then the call.
+  expect broken_by_step(mailed(1), sending(mailed(1), Letter { ..cut, revision: 3 })) == rule
+  called = sending(Delivery("Ann"), Letter { ..cut, call: pub_call })
+  expect broken_by_step(Delivery("Ann"), called) == rule
+
+  // Another mail is in flight, and then she has never been called.
+  first = sending(Delivery("Ann"), Letter { revision: 1, call: pub_call })
+  expect broken_by_step(first, sending(mailed(1), cut)) == rule
+  expect broken_by_step(Delivery("Ann"), sending(mailed(1), cut)) == rule
+}
+
+test "a mail in flight is only forgotten if it's declined" {
+  rule = "a mail in flight is only forgotten if it's declined"
+  in_flight = sending(mailed(1), cut)
+  var declined = copy in_flight
+  declined.take_back()
+  expect broken_by_step(in_flight, declined) == ""
+  expect broken_by_step(in_flight, finished(in_flight, is_confirmed: false)) == ""
+
+  // A stale copy of the row is saved, and then a new row over a first mail.
+  expect broken_by_step(in_flight, mailed(1)) == rule
+  expect broken_by_step(sending(declined, cut), declined) == rule
+  first = sending(Delivery("Ann"), Letter { revision: 2, call: pub_call })
+  expect broken_by_step(first, Delivery("Ann")) == rule
+}
+
+test "a mail is only recorded as sent if it was in flight" {
+  rule = "a mail is only recorded as sent if it was in flight"
+  expect broken_by_step(mailed(1), finished(sending(mailed(1), cut))) == rule
+  expect broken_by_step(Delivery("Ann"), mailed(2)) == rule
 }
 
 test "a day has at most 5,000 recipients" {
