@@ -7,3 +7,8 @@ limits src/main.stet
   may read $BACKUP_SENT
   // `including` lets an operator link a subfolder to another disk, which they name in MORE_DATA.
   may edit ($DATA or data) including $MORE_DATA
+  // The other ways to send mail don't wait for it to be saved as in flight.
+  nobody may use server/mail except mail.relay, mail.Relay.with_login_from_env, mail.try_send_smtp_if
+  only src/mailer may use src/delivery.Delivery.hand_over, src/delivery.Delivery.finish
+  only src/mailer may use src/delivery.Delivery.give_up
+  nobody may use saved_state.Tx.skip_proof

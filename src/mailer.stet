@@ -9,7 +9,7 @@ import server/mail
 import server/rules
 import server/saved_state { Tx }
 import ./day { Letter, Revision }
-import ./delivery { Delivery }
+import ./delivery { Delivery, Mailed }
 import ./message
 import ./outbox { Outbox, Recipient }
 import ./state { State, database }
@@ -38,6 +38,32 @@ type Outcome = not_due | accepted | unknown | failed(Revision)
 
 // Tries to send the person the mail that they're due. Fails if it should be tried again.
 fn Mailer.attempt(self, job: jobs.Job<Recipient>) -> Outcome {
+  // A try offers the relay one mail at most, which is the one that's due to the job's recipient.
+  claim mail.try_send_smtp_if.calls.size <= 1
+  claim before mail.try_send_smtp_if(_, _, offered) {
+    last look_up(job.value) returned (found, due)
+      and found.is_due(due)
+      and is_mail_of(offered, job.value, found, due)
+  }
+
+  // What's saved as in flight is the letter that the mail was written from.
+  claim before hand_over(recipient, handed) {
+    recipient == job.value and last look_up(job.value) returned (_, due) and handed == due
+  }
+
+  // A mail that's due is always offered.
+  claim if succeeds {
+    mail.try_send_smtp_if called
+      or last look_up(job.value) returned (found, due) and not found.is_due(due)
+  }
+
+  // A revision is only freed, here or by `record`, once the relay has declined its mail.
+  claim before take_back(recipient) { recipient == job.value and was_declined() }
+  claim if succeeds and result is :failed(_) { was_declined() }
+  claim if succeeds {
+    (result is :accepted) == (mail.try_send_smtp_if returned :done(_))
+  }
+
   to = job.value
   (delivery, letter) = look_up(to)
 
@@ -46,7 +72,13 @@ fn Mailer.attempt(self, job: jobs.Job<Recipient>) -> Outcome {
   if not delivery.is_due(letter) { return :not_due }
 
   email = @write(to, delivery, letter)
-  match mail.try_send_smtp_if(@relay, "", email, confirm: () => hand_over(to, letter)) {
+  verdict = mail.try_send_smtp_if(@relay, "", email, confirm: () => {
+    claim if succeeds and result { hand_over returned true }
+
+    hand_over(to, letter)
+  })
+
+  match verdict {
     :done(_) => :accepted
     :outcome_unknown(_) => :unknown
     :give_up(reason, _) => give_up(letter, reason)
@@ -56,6 +88,20 @@ fn Mailer.attempt(self, job: jobs.Job<Recipient>) -> Outcome {
       fail reason
     }
   }
+}
+
+// With one recipient, each of these means that the relay hasn't taken the mail.
+spec fn was_declined() -> Bool {
+  last mail.try_send_smtp_if returned :retry(_) | :busy(_) | :give_up(_, _)
+}
+
+spec fn is_mail_of(email: smtp.Mail, to: Recipient, delivery: Delivery, letter: Letter) -> Bool {
+  email.to is [only]
+    and only.address.as_str() == to.email
+    and email.cc.is_empty()
+    and email.bcc.is_empty()
+    and email.subject == message.compose(to.date, delivery, letter).subject
+    and email.text == message.compose(to.date, delivery, letter).text
 }
 
 fn look_up(to: Recipient) -> (Delivery, Letter) {
@@ -72,13 +118,23 @@ fn Mailer.write(self, to: Recipient, delivery: Delivery, letter: Letter) -> smtp
 // Called just before the line that completes the mail, which is dropped unless this returns true.
 // The day may have been revised while the relay was slow, so the letter is checked again.
 fn hand_over(to: Recipient, letter: Letter) -> Bool {
-  database.change(rules.no_caller(), (state, _) => {
-    var delivery = state.delivery(to.date, to.email)
-    latest = state.latest_letter(to.date, to.email)
-    if letter != latest or not delivery.hand_over(letter) { return false }
-    state.deliveries.put((to.date, to.email), delivery)
-    true
-  })
+  claim if succeeds and result { put_in_flight(to: to, letter: letter) returned true }
+
+  database.change(rules.no_caller(), (state, _) => put_in_flight(edit state, to, letter))
+}
+
+fn put_in_flight(edit state: State, to: Recipient, letter: Letter) -> Bool {
+  spec key = (to.date, to.email)
+  claim result
+    == (letter == (old state).days.row(to.date)?.letter_to(to.email)
+      and (old state).deliveries.row(key)?.is_due(letter) == true)
+  claim if result { state.deliveries.row(key)?.in_flight == letter }
+
+  var delivery = state.delivery(to.date, to.email)
+  latest = state.latest_letter(to.date, to.email)
+  if letter != latest or not delivery.hand_over(letter) { return false }
+  state.deliveries.put((to.date, to.email), delivery)
+  true
 }
 
 // This is saved even during a shutdown, or the next try would take the mail as possibly sent.
@@ -97,6 +153,18 @@ fn give_up(letter: Letter, reason: error.Error) -> Outcome {
 }
 
 fn record(edit state: State, edit tx: Tx, to: Recipient, outcome: Outcome) {
+  spec key = (to.date, to.email)
+  claim state.deliveries.differs_only_at(old state.deliveries, key)
+  claim before Delivery.take_back(_) { outcome is :failed(_) }
+
+  // The mail in flight becomes the last one mailed, and is confirmed only if the relay accepted it.
+  claim if outcome is :accepted | :unknown
+      and (old state).deliveries.row(key)?.in_flight is some(letter) {
+    state.deliveries.row(key)?.last == Mailed { letter, is_confirmed: outcome is :accepted }
+  } else {
+    state.deliveries.row(key)?.last == (old state).deliveries.row(key)?.last
+  }
+
   var delivery = state.delivery(to.date, to.email)
   match outcome {
     :not_due => {}

@@ -7,13 +7,20 @@ import system
 import server/auth
 import server/config
 import server/http
+import server/mail
 import server/members
 import server/saved_state
 import ./access { Role }
 import ./accounts
 import ./day_routes
+import ./delivery { Delivery }
 import ./mailer { Mailer }
 import ./state { database }
+
+// All mail goes through `attempt`, which has the claims on when it's sent and taken back.
+claim never uses mail.try_send_smtp_if except [Mailer.attempt]
+claim never uses mailer.take_back except [Mailer.attempt]
+claim never uses Delivery.take_back except [mailer.take_back, mailer.record]
 
 fn add_routes(edit router: http.Router<Text>, mailer: Mailer) {
   from mailer
