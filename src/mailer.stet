@@ -155,6 +155,7 @@ fn give_up(letter: Letter, reason: error.Error) -> Outcome {
 fn record(edit state: State, edit tx: Tx, to: Recipient, outcome: Outcome) {
   spec key = (to.date, to.email)
   claim state.deliveries.differs_only_at(old state.deliveries, key)
+  claim if state.is_due(to.date, to.email) { outbox.has_been_queued(to) }
   claim before Delivery.take_back(_) { outcome is :failed(_) }
 
   // The mail in flight becomes the last one mailed, and is confirmed only if the relay accepted it.

@@ -14,6 +14,9 @@ import ./state { State }
 pub data Recipient { date: Date, email: Email }
 pub Recipient is Json { is_saved = true }
 
+// The name that the person's job for the day is kept under.
+fn Recipient.owner(self) -> Text { "{@date} {@email}" }
+
 pub data Outbox {}
 
 pub Outbox is jobs.Queue {
@@ -23,6 +26,16 @@ pub Outbox is jobs.Queue {
 
 // Saves a day's next revision, and queues mail for everyone whom it affects.
 pub fn publish(edit state: State, edit tx: Tx, date: Date, take day: Day) {
+  claim if succeeds {
+    state.days.row(date) is some(saved) and identical(saved, day)
+  }
+
+  claim if succeeds {
+    every email: Email {
+      if state.is_due(date, email) { has_been_queued(Recipient { date, email }) }
+    }
+  }
+
   // The routes have checked this too, but a proof only sees the role that the change has.
   if tx.role < Role.assistant_director.level { fail error.forbidden() }
 
@@ -68,7 +81,18 @@ spec fn keeps_mail(before: State, after: State) -> Bool {
 
 // If the person already has a job, this has to be called again when that job ends.
 pub fn queue_if_due(state: State, edit tx: Tx, to: Recipient) {
-  owner = "{to.date} {to.email}"
+  claim if state.is_due(to.date, to.email) { has_been_queued(to) }
+
   is_due = state.delivery(to.date, to.email).is_due(state.latest_letter(to.date, to.email))
-  if is_due and Outbox {}.count_for(tx, owner) == 0 { Outbox {}.add(edit tx, owner, to) }
+  if is_due and count_jobs(tx, to) == 0 { add_job(edit tx, to) }
 }
+
+// A proof can't see into the queue, so this says that a job was added for the person, or that the
+// queue had one. `State.rules` checks the queue itself.
+pub spec fn has_been_queued(to: Recipient) -> Bool {
+  add_job(to: to) returned _ or any count_jobs(_, who) returned count { who == to and count != 0 }
+}
+
+pub fn count_jobs(tx: Tx, to: Recipient) -> Int { Outbox {}.count_for(tx, to.owner()) }
+
+fn add_job(edit tx: Tx, to: Recipient) { Outbox {}.add(edit tx, to.owner(), to) }

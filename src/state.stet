@@ -6,6 +6,7 @@ import ./access { Role }
 import ./breakdown { Email }
 import ./day { Day, Letter }
 import ./delivery { Delivery, Mailed }
+import ./outbox { Recipient }
 
 pub type State {
   pub days: store.Table<Date, Day> = store.Table(),
@@ -24,6 +25,12 @@ pub fn State.latest_letter(self, date: Date, email: Email) -> Letter {
 
 pub fn State.delivery(self, date: Date, email: Email) -> Delivery {
   @deliveries.get((date, email)) else panic("a delivery is never removed")
+}
+
+pub spec fn State.is_due(self, date: Date, email: Email) -> Bool {
+  @days.row(date) is some(day)
+    and @deliveries.row((date, email)) is some(delivery)
+    and delivery.is_due(day.letter_to(email))
 }
 
 pub State is saved_state.Stored {
@@ -96,6 +103,19 @@ pub State is saved_state.Stored {
     kept_all_tracked = tx.keeps_rule("everyone who has a call has a delivery", all_tracked)
     proved require kept_all_tracked
 
+    // Without a job the mail would never go, and one of two jobs could take back the other's mail.
+    all_queued = deliveries.all_changes(before.deliveries, ((date, email), _, _) => {
+      after.has_needed_job(tx, Recipient { date, email })
+    })
+      and days.all_changes(before.days, (date, _, _) => {
+        deliveries.all()
+          .under(date)
+          .keys()
+          .all(((_, email)) => { after.has_needed_job(tx, Recipient { date, email }) })
+      })
+
+    tx.guard_rule("whoever is waiting for a mail has exactly one job", all_queued)
+
     // This bounds the work of a revision, which looks at each of the day's deliveries.
     within_limit =
       days.all_changes(before.days, (date, _, _) => deliveries.count_under(date) <= 5_000)
@@ -107,7 +127,18 @@ pub State is saved_state.Stored {
   }
 }
 
-// The rules don't call `Delivery.is_due` or `Day.letter_to`, or a slip there would be in both.
+fn State.has_needed_job(self, tx: Tx, to: Recipient) -> Bool {
+  match outbox.count_jobs(tx, to) {
+    0 => {
+      delivery = @deliveries.get((to.date, to.email)) else return true
+      delivery.status(@latest_letter(to.date, to.email)) is not :waiting | :sending
+    }
+    1 => true
+    else => false
+  }
+}
+
+// These two don't call `Delivery.is_due` or `Day.letter_to`, or a slip there would be in both.
 fn is_news(letter: Letter, last: Mailed?) -> Bool {
   match last {
     some(mailed) => mailed.letter.call != letter.call or not mailed.is_confirmed

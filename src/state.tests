@@ -1,9 +1,11 @@
 // These tests break each rule in `State.rules` on purpose. The routes never do, so nothing else
 // would notice if a rule were weakened or removed.
+import server/jobs { Queue }
 import ./breakdown { Breakdown, Person, Scene }
 import ./call { Call }
 import ./local_time { LocalTime }
 import ./day { Revision }
+import ./outbox { Outbox }
 
 const date = Date { year: 2027, month: 3, day: 2 }
 
@@ -43,12 +45,21 @@ fn mailed(revision: Revision) -> Delivery {
 }
 
 // Returns the rule that this edit breaks, or "". The State has revision 2 of one day, in which
-// nobody is called.
-fn broken_by(anns: Delivery, role: Role = :assistant_director, make_edit: fn(edit State)) -> Text {
+// nobody is called. `job_count` is how many Ann has in the queue.
+fn broken_by(
+  anns: Delivery,
+  role: Role = :assistant_director,
+  job_count: Int = 1,
+  make_edit: fn(edit State),
+) -> Text {
   var before = State {}
   before.days.put(date, empty_day(2))
   before.deliveries.put((date, "ann"), anns)
   var after = copy before, tx = saved_state.fake_tx("ann", Moment.epoch(), role.level)
+  for _ in 0..job_count {
+    Outbox {}.add(edit tx, "{date} ann", Recipient { date, email: "ann" })
+  }
+
   make_edit(edit after)
   saved_state.run_rules(before, after, edit tx)
   tx.broken_rule.map(rule => "{rule.text()}") else ""
@@ -115,6 +126,23 @@ test "a mail is only recorded as sent if it was in flight" {
   rule = "a mail is only recorded as sent if it was in flight"
   expect broken_by_step(mailed(1), finished(sending(mailed(1), cut))) == rule
   expect broken_by_step(Delivery("Ann"), mailed(2)) == rule
+}
+
+test "whoever is waiting for a mail has exactly one job" {
+  count = each(0, 1, 2)
+  rule = if count == 1 { "" } else { "whoever is waiting for a mail has exactly one job" }
+
+  // A revision makes Ann due, then her mail starts, and then an older one ends.
+  expect broken_by(mailed(2), job_count: count, state => state.days.put(date, empty_day(3))) == rule
+  key: (Date, Email) = (date, "ann")
+  started = sending(mailed(1), cut)
+  expect broken_by(mailed(1), job_count: count, state => state.deliveries.put(key, started)) == rule
+  older = sending(Delivery("Ann"), Letter { revision: 1, call: pub_call })
+  expect broken_by(older, job_count: count, state => state.deliveries.put(key, mailed(1))) == rule
+
+  // She needs none once she has been told.
+  expect broken_by(started, job_count: 0, state => state.deliveries.put(key, finished(started)))
+    == ""
 }
 
 test "a day has at most 5,000 recipients" {
