@@ -3,7 +3,6 @@ import error
 import json { Json }
 import time { Date }
 import server/http { Request, Response, SignedIn }
-import server/sheets
 import server/verbs { Verbs }
 import ./access { AssistantDirector }
 import ./breakdown_form { BreakdownForm }
@@ -43,12 +42,7 @@ fn show(_: SignedIn<Text>, request: Request, date: Date) -> Response {
 }
 
 fn download(_: SignedIn<Text>, request: Request, date: Date) -> Response {
-  database.read(request, state => {
-    day = error.found(state.days.get(date))
-    deliveries = state.deliveries.all().under(date).map(row => (row.key().1, row.value()))
-    name = "call-sheet-{date}-revision-{day.revision}.csv"
-    sheets.download(name, sheet.write(date, day, deliveries))
-  })
+  database.read(request, state => sheet.download(state, date))
 }
 
 fn version(day: Day) -> http.Version { http.Version { tag: "{day.revision}" } }

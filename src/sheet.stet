@@ -1,10 +1,14 @@
 // The day's call sheet, as the production office downloads it.
 import csv
+import error
 import time { Date }
+import server/http { Response }
+import server/sheets
 import ./breakdown { Email }
 import ./call { Call }
-import ./day { Day }
+import ./day { Day, Revision }
 import ./delivery { Delivery, Status }
+import ./state { State }
 
 data Line { name: Text, email: Email, call: Call?, status: Status }
 
@@ -36,10 +40,94 @@ const header: List<Text> = [
   "Mail",
 ]
 
-// Returns a row for each person, in order of call time, with those who have been cut at the end.
-pub fn write(date: Date, day: Day, deliveries: [(Email, Delivery)]) -> csv.Writer {
-  var lines = deliveries.filter_map(((email, delivery)) => line_for(day, email, delivery))
+spec fn line_in(state: State, date: Date, day: Day, email: Email) -> Line? {
+  line_for(day, email, try state.deliveries.row((date, email)))
+}
+
+// Returns the lines in order of call time, with those who have been cut at the end.
+fn all_lines(state: State, date: Date, day: Day) -> List<Line> {
+  // Nobody has two lines.
+  claim every email: Email { result.count(line => line.email == email) <= 1 }
+
+  // The lines are those of the day's deliveries, with none left out.
+  claim every line in result { line_in(state, date, day, line.email) == line }
+  claim every email: Email {
+    if line_in(state, date, day, email) is some(line) { result.has(line) }
+  }
+
+  // So everyone who has a call is on the sheet.
+  claim if state.tracks_everyone()
+      and state.days.row(date) is some(latest)
+      and identical(latest, day) {
+    every email, _ in day.calls { result.any(line => line.email == email) }
+  }
+
+  var lines = List<Line>()
+  keys = state.deliveries.all().under(date).keys()
+  prove every key in keys { key.0 == date }
+  prove every i in 0..keys.size {
+    every j in 0..i { keys[j].1 != keys[i].1 }
+  }
+
+  prove every who: Email {
+    if state.deliveries.row((date, who)) is not none { keys.has((date, who)) }
+  }
+
+  for done, (_, email) in keys {
+    invariant every who: Email { lines.count(line => line.email == who) <= 1 }
+    invariant every i in done..keys.size { lines.count(line => line.email == keys[i].1) == 0 }
+    invariant every line in lines { line_in(state, date, day, line.email) == line }
+    invariant every i in 0..done {
+      if line_in(state, date, day, keys[i].1) is some(line) { lines.has(line) }
+    }
+
+    if line_for(day, email, state.delivery(date, email)) is some(line) {
+      prove line.email == email
+      prove lines.count(it => it.email == email) == 0
+      spec was = lines
+      lines.push(line)
+      prove every who: Email {
+        lines.count(it => it.email == who)
+          == was.count(it => it.email == who) + if who == email { 1 } else { 0 }
+      }
+    }
+  }
+
   lines.sort_by(line => (line.call is none, line.call?.time.at else Moment.epoch(), line.name[..]))
+  lines
+}
+
+fn cells(date: Date, revision: Revision, line: Line) -> List<Text> {
+  claim result.size == header.size
+  claim result[1] == "{revision}" and result[3] == line.email and result[9] == mark(line.status)
+  claim if line.call is some(call) {
+    result[4] == "{call.time.date()}"
+      and result[5] == call.time.format("%R")
+      and result[7] == call.location
+  } else {
+    result[5] == "no call"
+  }
+
+  person: List<Text> = ["{date}", "{revision}", line.name, line.email]
+  person + call_cells(line.call) + [mark(line.status)]
+}
+
+fn call_cells(call: Call?) -> List<Text> {
+  Call { time: when, location, scenes } = call else return ["", "no call", "", "", ""]
+  ["{when.date()}", when.format("%R"), when.format("UTC%:z"), location, scenes.join(", ")]
+}
+
+fn write(date: Date, revision: Revision, lines: [Line]) -> csv.Writer {
+  // The header comes first, and then a row for each line.
+  claim csv.Writer.write_row.calls.size == 1 + lines.size
+  claim before csv.Writer.write_row(_, row) {
+    done = csv.Writer.write_row.calls.size
+    if done == 0 {
+      row == header
+    } else {
+      done <= lines.size and row == cells(date, revision, lines[done - 1])
+    }
+  }
 
   // Locations and scenes are words, or a spreadsheet would take scene 3-4 for a date.
   var sheet = csv.Writer.for_people(
@@ -47,15 +135,26 @@ pub fn write(date: Date, day: Day, deliveries: [(Email, Delivery)]) -> csv.Write
     header.map(name => if name is "Name" | "Location" | "Scenes" { :words } else { :general }),
   )
   sheet.write_row(header)
-  for line in lines {
-    person: List<Text> = ["{date}", "{day.revision}", line.name, line.email]
-    sheet.write_row(person + call_cells(line.call) + [mark(line.status)])
-  }
-
+  for line in lines { sheet.write_row(cells(date, revision, line)) }
   sheet
 }
 
-fn call_cells(call: Call?) -> List<Text> {
-  Call { time: when, location, scenes } = call else return ["", "no call", "", "", ""]
-  [when.format("%F"), when.format("%R"), when.format("UTC%:z"), location, scenes.join(", ")]
+pub fn download(state: State, date: Date) -> Response {
+  // Every day can be downloaded, and the file has all the lines of its latest revision.
+  claim succeeds == (state.days.row(date) is not none)
+  claim before write(written_date, revision, lines) {
+    state.days.row(date) is some(latest)
+      and written_date == date
+      and revision == latest.revision
+      and lines == all_lines(state, date, latest)
+  }
+
+  claim before sheets.download(_, file) { last write returned written and identical(written, file) }
+  claim if succeeds {
+    last sheets.download returned reply and identical(reply, result)
+  }
+
+  day = error.found(state.days.get(date))
+  name = "call-sheet-{date}-revision-{day.revision}.csv"
+  sheets.download(name, write(date, day.revision, all_lines(state, date, day)))
 }

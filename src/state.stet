@@ -33,6 +33,17 @@ pub spec fn State.is_due(self, date: Date, email: Email) -> Bool {
     and delivery.is_due(day.letter_to(email))
 }
 
+// Everyone who has a call has a delivery. A new server starts out so, and `rules` keeps it so.
+pub spec fn State.tracks_everyone(self) -> Bool {
+  every date: Date {
+    if @days.row(date) is some(day) {
+      every email, _ in day.calls { @deliveries.row((date, email)) is not none }
+    }
+  }
+}
+
+pub proof fn new_state_tracks_everyone() { claim State {}.tracks_everyone() }
+
 pub State is saved_state.Stored {
   keeps_members = true
   keeps_jobs = true
@@ -102,6 +113,9 @@ pub State is saved_state.Stored {
 
     kept_all_tracked = tx.keeps_rule("everyone who has a call has a delivery", all_tracked)
     proved require kept_all_tracked
+    if not tx.skips_proof {
+      proved require if before.tracks_everyone() { after.tracks_everyone() }
+    }
 
     // Without a job the mail would never go, and one of two jobs could take back the other's mail.
     all_queued = deliveries.all_changes(before.deliveries, ((date, email), _, _) => {
