@@ -38,8 +38,9 @@
 - A day can't be deleted. To cancel it, save it with no scenes.
 - Editing a day that has passed mails corrections, as for any other.
 - Mail that hasn't gone yet is replaced by the latest revision's, or dropped if the change is undone.
-- Mail that the relay defers, or that can't reach it, is retried for three days and then marked as
-  failed. A refused address is marked at once. Each later revision tries those people again.
+- Mail that the relay defers, or that can't reach it, is retried until three days after the day's
+  latest revision, and then marked as failed. A refused address is marked at once. Each later
+  revision tries those people again.
 - A day has at most 1,000 people and 100 scenes, in 8 MiB of JSON, and calls at most 5,000 addresses
   over all its revisions.
 - Names and locations are one line of up to 200 characters, and scene numbers of up to 20. Spaces

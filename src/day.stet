@@ -11,6 +11,7 @@ pub type Day {
   pub readonly revision: Revision,
   pub readonly breakdown: Breakdown,
   pub readonly calls: Map<Email, Call>,
+  pub readonly revised_at: Moment = Moment.epoch(),
 }
   // The calls are this breakdown's, and there are no others.
   // allow(slow-guard): they're tested once, at startup, and a day has at most 1,000 people.
@@ -34,11 +35,11 @@ pub fn Day.new(take breakdown: Breakdown) -> Day {
   Day { revision: 1, breakdown, calls }
 }
 
-pub fn Day.as_revision(take self, revision: Revision) -> Day {
-  claim result.revision == revision
+pub fn Day.as_revision(take self, revision: Revision, now: Moment) -> Day {
+  claim result.revision == revision and result.revised_at == now
   claim identical(result.breakdown, @breakdown) and identical(result.calls, @calls)
 
-  Day { ..self, revision }
+  Day { ..self, revision, revised_at: now }
 }
 
 // What a revision has to say to a person. With no call, it says that they aren't needed.

@@ -66,7 +66,7 @@ fn save(
     }
 
     revision = (latest?.revision else 0) + 1
-    outbox.publish(edit state, edit tx, date, edited.as_revision(revision))
+    outbox.publish(edit state, edit tx, date, edited.as_revision(revision, tx.now))
     http.json_of(if revision == 1 { 201 } else { 200 }, DaySummary { date, revision })
   })
 }
@@ -85,7 +85,7 @@ fn resend(director: AssistantDirector, request: Request, date: Date) -> Response
     }
 
     revision = day.revision + 1
-    outbox.publish(edit state, edit tx, date, day.as_revision(revision))
+    outbox.publish(edit state, edit tx, date, day.as_revision(revision, tx.now))
     http.json_of(200, DaySummary { date, revision })
   })
 }

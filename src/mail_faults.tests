@@ -104,6 +104,35 @@ test "a refused mail is marked at once, and a deferred one after three days" {
   })
 }
 
+test "a correction gets its own three days, however long the mail that it replaces has waited" {
+  with_server(() => {
+    (dee, since) = (day_mailed(), checkpoint())
+    set_peer("smtp", :down)
+    _ = dee.put(day_path, bo_at(12))
+    wait(2s)
+    move_clock(71h)
+    expect dee.put(day_path, bo_at(13)).int_at("revision") == 3
+    wait(6m)
+    move_clock(2h)
+    wait(6m)
+    expect bos_mark(dee) == "NOT ACCEPTED: still trying"
+
+    set_peer("smtp", :ok)
+    wait(6m)
+    expect revisions_mailed(since, "bo") == [3] and bos_mark(dee) == "accepted"
+  })
+}
+
+test "a relay that takes minutes to answer gets one copy, which is marked as accepted" {
+  with_server(() => {
+    (dee, since) = (day_mailed(), checkpoint())
+    set_peer("smtp", :slow(3m))
+    _ = dee.put(day_path, bo_at(12))
+    wait(8m)
+    expect mailed(since) == ["bo"] and bos_mark(dee) == "accepted"
+  })
+}
+
 test "a resend is a new revision, for just those whose mail failed or wasn't confirmed" {
   is_refused = each(true, false)
   with_server(() => {

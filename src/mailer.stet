@@ -83,7 +83,7 @@ fn Mailer.attempt(self, job: jobs.Job<Recipient>) -> Outcome {
     :outcome_unknown(_) => :unknown
     :give_up(reason, _) => give_up(letter, reason)
     :retry(reason) | :busy(reason) => {
-      if Clock.now() - job.added_at >= patience { return give_up(letter, reason) }
+      if has_waited_too_long(job) { return give_up(letter, reason) }
       take_back(to)
       fail reason
     }
@@ -102,6 +102,13 @@ spec fn is_mail_of(email: smtp.Mail, to: Recipient, delivery: Delivery, letter: 
     and email.bcc.is_empty()
     and email.subject == message.compose(to.date, delivery, letter).subject
     and email.text == message.compose(to.date, delivery, letter).text
+}
+
+// A job that's still waiting takes on each later revision's mail, which gets the full time too.
+fn has_waited_too_long(job: jobs.Job<Recipient>) -> Bool {
+  revised_at = database.state().days.read(job.value.date, day => day.revised_at)
+    else panic("a day is never removed")
+  Clock.now() - max(job.added_at, revised_at) >= patience
 }
 
 fn look_up(to: Recipient) -> (Delivery, Letter) {

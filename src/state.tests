@@ -16,14 +16,15 @@ const pub_call = Call {
 }
 
 fn empty_day(revision: Revision) -> Day {
-  Day(Breakdown { time_zone: "UTC", people: [], scenes: [] }).as_revision(revision)
+  Day(Breakdown { time_zone: "UTC", people: [], scenes: [] }).as_revision(revision, Moment.epoch())
 }
 
 // Returns a day on which this person has `pub_call`.
 fn day_calling(email: Email, revision: Revision) -> Day {
   person = Person { name: "Ann", email, makeup_minutes: 0, wardrobe_minutes: 0 }
   scene = Scene { number: "1", start: pub_call.time, location: "Pub", people: Set.of([email]) }
-  Day(Breakdown { time_zone: "UTC", people: [person], scenes: [scene] }).as_revision(revision)
+  Day(Breakdown { time_zone: "UTC", people: [person], scenes: [scene] })
+    .as_revision(revision, Moment.epoch())
 }
 
 const cut = Letter { revision: 2, call: none }
