@@ -8,7 +8,8 @@ import ./local_time { LocalTime }
 // `location` is where they report, and `scenes` has their scenes' numbers in shooting order.
 pub data Call { time: LocalTime, location: Text, scenes: List<Text> }
 
-// The spec's rule for a person's call, apart from the time zone that it's shown in.
+// The spec's rule for a person's call, apart from the time zone that it's shown in. The store
+// runs this on each day that it saves or loads, so it mustn't copy the scenes, as `filter` would.
 pub spec fn is_right(given: Call?, breakdown: Breakdown, person: Person) -> Bool {
   lead = 1m * (person.makeup_minutes + person.wardrobe_minutes)
   match breakdown.scenes.first_where(scene => scene.people.has(person.email)) {
@@ -16,8 +17,9 @@ pub spec fn is_right(given: Call?, breakdown: Breakdown, person: Person) -> Bool
     some(first) => given is some(call)
       and call.time.at + lead == first.start.at
       and call.location == first.location
-      and call.scenes
-        == breakdown.scenes.filter(scene => scene.people.has(person.email)).map(it => it.number)
+      and call.scenes == breakdown.scenes.filter_map(scene => {
+        if scene.people.has(person.email) { some(scene.number) } else { none }
+      })
   }
 }
 

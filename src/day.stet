@@ -14,7 +14,7 @@ pub type Day {
   pub readonly revised_at: Moment = Moment.epoch(),
 }
   // The calls are this breakdown's, and there are no others.
-  // allow(slow-guard): they're tested once, at startup, and a day has at most 1,000 people.
+  // allow(slow-guard): a day has at most 1,000 people, and test/largest_day.py saves one.
   claim every person in @breakdown.people {
     call.is_right(@calls.get(person.email), @breakdown, person)
   }
