@@ -12,6 +12,9 @@ import ./sheet
 import ./state { database }
 
 pub fn add_routes(edit router: http.Router<Text>) {
+  // Every route about days is for the production's accounts.
+  claim before http.Router.adds(_, route, _) { route.entry is :credential | :staff }
+
   router.read("GET /days", list)
   router.read("GET /days/:date", show)
   router.read("GET /days/:date/sheet.csv", download)
@@ -42,6 +45,10 @@ fn show(_: SignedIn<Text>, request: Request, date: Date) -> Response {
 }
 
 fn download(_: SignedIn<Text>, request: Request, date: Date) -> Response {
+  claim if succeeds {
+    any sheet.download(_, asked) returned reply { asked == date and identical(reply, result) }
+  }
+
   database.read(request, state => sheet.download(state, date))
 }
 
@@ -54,6 +61,14 @@ fn save(
   date: Date,
   form: BreakdownForm,
 ) -> Response {
+  // What's published is the breakdown that was sent, on the date that it was sent for.
+  claim before outbox.publish(_, _, published_date, day) {
+    published_date == date
+      and any BreakdownForm.read(sent, read_date) returned breakdown {
+        identical(sent, form) and read_date == date and identical(day.breakdown, breakdown)
+      }
+  }
+
   edited = request.compute(() => Day(form.read(date)))
   database.write(request, director.caller, (state, tx) => {
     latest = state.days.get(date)

@@ -1,10 +1,11 @@
 // Tests of the whole server that make up their own requests.
 import server/access_test { Customer }
 import server/request_search
-import server/scenarios { checkpoint, last_as_reply }
+import server/scenarios { anonymous, checkpoint, last_as_reply }
+import server/two_worlds
 import ./scenes {
-  add_account, admin, assistant_director, breakdown, day_path, mailed, marks, scene, usual_day,
-  with_server,
+  add_account, admin, assistant_director, breakdown, day_path, mailed, marks, scene, sheet_path,
+  usual_day, with_server,
 }
 
 with scenarios
@@ -108,6 +109,20 @@ fn set_up(name: Str) -> Customer {
 test "each route refuses those who may not use it" {
   set_time_limit(5m)
   access_test.run(with_server, set_up, [:shared("/*")])
+}
+
+test "a stranger and a removed account can't tell that there's a day" {
+  set_time_limit(5m)
+  two_worlds.run(with_server, worlds => {
+    (dee, leaver) = (assistant_director("dee"), assistant_director("lee"))
+    expect admin().delete("/accounts/lee").status() == 204
+    _ = worlds.secretly(
+      owner: dee,
+      outsiders: [anonymous(), leaver],
+      () => dee.put(day_path, usual_day()),
+    )
+    worlds.also_get([day_path, sheet_path])
+  })
 }
 
 test "no sequence of requests breaks a rule" (seed: request_search.Seed) {
