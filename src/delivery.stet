@@ -45,17 +45,19 @@ pub spec fn Delivery.has_been_told(self, call: Call?) -> Bool {
     }
 }
 
+// Everyone else is due a mail, unless one is in flight or this revision's has had its turn.
+pub spec fn Delivery.is_owed(self, latest: Letter) -> Bool {
+  not @has_been_told(latest.call)
+    and @in_flight is none
+    and latest.revision > (@last?.letter.revision else 0)
+    and latest.revision > (@failed_revision else 0)
+}
+
 // Returns how far the person's mail for the `latest` revision has got. If their call is the same as
 // in the last mail that was accepted, that mail stands for this revision too.
 pub fn Delivery.status(self, latest: Letter) -> Status {
   claim (result is :accepted) == @has_been_told(latest.call)
-
-  // Everyone else is due a mail, unless one is in flight or this revision's has had its turn.
-  claim (result is :waiting)
-    == (not @has_been_told(latest.call)
-      and @in_flight is none
-      and latest.revision > @used_revision()
-      and latest.revision > (@failed_revision else 0))
+  claim (result is :waiting) == @is_owed(latest)
 
   if @in_flight is not none { return :sending }
   match @last {
@@ -69,7 +71,11 @@ pub fn Delivery.status(self, latest: Letter) -> Status {
   if (@failed_revision else 0) >= latest.revision { :failed } else { :waiting }
 }
 
-pub fn Delivery.is_due(self, latest: Letter) -> Bool { @status(latest) is :waiting }
+pub fn Delivery.is_due(self, latest: Letter) -> Bool {
+  claim result == @is_owed(latest)
+
+  @status(latest) is :waiting
+}
 
 // Records that the relay is about to be given `letter`. Returns false if it mustn't be.
 pub fn Delivery.hand_over(edit self, letter: Letter) -> Bool {

@@ -60,6 +60,12 @@ fn Mailer.attempt(self, job: jobs.Job<Recipient>) -> Outcome {
   // A revision is only freed, here or by `record`, once the relay has declined its mail.
   claim before take_back(recipient) { recipient == job.value and was_declined() }
   claim if succeeds and result is :failed(_) { was_declined() }
+
+  // The outcome is the relay's answer, and no other revision is given up on.
+  claim if succeeds and result is :failed(revision) {
+    last look_up(job.value) returned (_, due) and revision == due.revision
+  }
+
   claim if succeeds {
     (result is :accepted) == (mail.try_send_smtp_if returned :done(_))
   }
@@ -112,6 +118,11 @@ fn has_waited_too_long(job: jobs.Job<Recipient>) -> Bool {
 }
 
 fn look_up(to: Recipient) -> (Delivery, Letter) {
+  claim any saved_state.Database<State>.state(_) returned saved {
+    saved.deliveries.row((to.date, to.email)) == result.0
+      and saved.days.row(to.date)?.letter_to(to.email) == result.1
+  }
+
   state = database.state()
   (state.delivery(to.date, to.email), state.latest_letter(to.date, to.email))
 }
@@ -164,6 +175,13 @@ fn record(edit state: State, edit tx: Tx, to: Recipient, outcome: Outcome) {
   claim state.deliveries.differs_only_at(old state.deliveries, key)
   claim if state.is_due(to.date, to.email) { outbox.has_been_queued(to) }
   claim before Delivery.take_back(_) { outcome is :failed(_) }
+
+  claim state.deliveries.row(key)?.failed_revision
+    == if outcome is :failed(revision) {
+      some(revision)
+    } else {
+      (old state).deliveries.row(key)?.failed_revision
+    }
 
   // The mail in flight becomes the last one mailed, and is confirmed only if the relay accepted it.
   claim if outcome is :accepted | :unknown

@@ -72,8 +72,11 @@ fn add_deliveries(edit state: State, date: Date, day: Day) {
 spec fn keeps_mail(before: State, after: State) -> Bool {
   every key: (Date, Email) {
     match (before.deliveries.row(key), after.deliveries.row(key)) {
-      (some(was), some(now)) => now.last == was.last and now.in_flight == was.in_flight
-      (none, some(now)) => now.last is none and now.in_flight is none
+      (some(was), some(now)) => now.last == was.last
+        and now.in_flight == was.in_flight
+        and now.failed_revision == was.failed_revision
+      (none, some(now)) =>
+        now.last is none and now.in_flight is none and now.failed_revision is none
       (was, none) => was is none
     }
   }

@@ -118,16 +118,14 @@ pub State is saved_state.Stored {
     }
 
     // Without a job the mail would never go, and one of two jobs could take back the other's mail.
-    all_queued = deliveries.all_changes(before.deliveries, ((date, email), _, _) => {
-      after.has_needed_job(tx, Recipient { date, email })
-    })
-      and days.all_changes(before.days, (date, _, _) => {
-        deliveries.all()
-          .under(date)
-          .keys()
-          .all(((_, email)) => { after.has_needed_job(tx, Recipient { date, email }) })
-      })
+    changed_are_queued =
+      deliveries.all_changes(before.deliveries, (key, _, _) => { after.has_needed_job(tx, key) })
 
+    revised_are_queued = days.all_changes(before.days, (date, _, _) => {
+      deliveries.all().under(date).keys().all(key => after.has_needed_job(tx, key))
+    })
+
+    all_queued = changed_are_queued and revised_are_queued
     tx.guard_rule("whoever is waiting for a mail has exactly one job", all_queued)
 
     // This bounds the work of a revision, which looks at each of the day's deliveries.
@@ -141,11 +139,12 @@ pub State is saved_state.Stored {
   }
 }
 
-fn State.has_needed_job(self, tx: Tx, to: Recipient) -> Bool {
-  match outbox.count_jobs(tx, to) {
+fn State.has_needed_job(self, tx: Tx, key: (Date, Email)) -> Bool {
+  (date, email) = key
+  match outbox.count_jobs(tx, Recipient { date, email }) {
     0 => {
-      delivery = @deliveries.get((to.date, to.email)) else return true
-      delivery.status(@latest_letter(to.date, to.email)) is not :waiting | :sending
+      delivery = @deliveries.get(key) else return true
+      delivery.status(@latest_letter(date, email)) is not :waiting | :sending
     }
     1 => true
     else => false
