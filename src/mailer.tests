@@ -1,6 +1,7 @@
-import server/scenarios { Checkpoint, checkpoint, last_as_reply, wait }
+import server/scenarios { Checkpoint, checkpoint, last_as_reply, set_peer, wait }
 import ./scenes {
-  assistant_director, breakdown, day_path, mailed, scene, subjects, usual_day, with_server,
+  assistant_director, breakdown, day_path, mailed, scene, sheet_path, subjects, usual_day,
+  with_server,
 }
 
 with scenarios
@@ -74,6 +75,39 @@ test "someone who is cut is told once, and again if they're put back" {
       "Shoot of Tue 2 Mar 2027, revision 1: call at 10:45 on Tue 2 Mar",
       "CORRECTION: Shoot of Tue 2 Mar 2027, revision 2: no call",
       "CORRECTION: Shoot of Tue 2 Mar 2027, revision 4: call at 10:45 on Tue 2 Mar",
+    ]
+  })
+}
+
+test "the same instant in another time zone is corrected to the date and time there" {
+  with_server(() => {
+    dee = assistant_director("dee")
+    _ = dee.put(day_path, breakdown([scene("1", "2027-03-03T09:30", "Docks", "ann")]))
+    wait(5s)
+    since = checkpoint()
+    moved = breakdown([scene("1", "2027-03-03T00:30", "Docks", "ann")])
+    _ = dee.put(day_path, moved.replace("Europe/Berlin", "America/Los_Angeles"))
+    expect mailed(since) == ["ann"]
+    expect subjects(since, "ann")
+      == ["CORRECTION: Shoot of Tue 2 Mar 2027, revision 2: call at 23:00 on Tue 2 Mar"]
+    expect last_as_reply(since.outgoing_calls("MAIL"))
+      .contains("Tuesday 2 March 2027, 23:00 (UTC-08:00)")
+    expect dee.get(sheet_path).body.contains(`"2027-03-02","23:00","UTC-08:00"`)
+  })
+}
+
+test "someone who is waiting for two days' mail gets each day's own call" {
+  with_server(() => {
+    (dee, since) = (assistant_director("dee"), checkpoint())
+    set_peer("smtp", :down)
+    _ = dee.put(day_path, usual_day())
+    _ = dee.put("/days/2027-03-03", breakdown([scene("9", "2027-03-03T14:00", "Park", "bo")]))
+    set_peer("smtp", :ok)
+    wait(2m)
+    expect mailed(since) == ["ann", "bo", "bo", "cy"]
+    expect subjects(since, "bo").sorted() == [
+      "Shoot of Tue 2 Mar 2027, revision 1: call at 10:45 on Tue 2 Mar",
+      "Shoot of Wed 3 Mar 2027, revision 1: call at 13:45 on Wed 3 Mar",
     ]
   })
 }
