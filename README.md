@@ -56,27 +56,58 @@ call. Until then it says `NOT ACCEPTED`, and why: `still trying`, `failed` or `m
 
 ## What's proved, and what's tested
 
-Proved, for every input:
-- Whoever is in a scene has a call, and nobody else does. It's at their first scene's start minus both
-  lead times, has that scene's location and their scenes in order, and leaves them their whole lead
-  time before each of their scenes (src/call.stet).
-- A person is due a mail exactly when their call isn't the one that they're known to have been mailed
-  last, no mail to them is in flight, and this revision's hasn't been sent or given up on
-  (src/delivery.stet).
-- A mail is only cleared for sending if it's due, and is for a later revision than any that the
-  person's record says they may have been mailed (src/delivery.stet).
-- A person's line on the sheet has the day's call for them, and is marked `accepted` only if that's the
-  call that they're known to have been mailed last, and always then (src/sheet.stet).
+The proofs take Stet's libraries at their word, such as the store, the job queue, the SMTP client and
+the time zone data.
 
-Checked on every change to the data (src/state.stet): only an assistant director changes a day,
-revisions count up by one, everyone who is called has a record of their mail, and the last mail in
-that record is only replaced by a later revision's.
+**Call times** (src/breakdown_form.stet, src/call.stet, src/day.stet)
+- Proved: a breakdown that's accepted keeps everyone's lead times, and each scene's people and place in
+  the order. Every stored day has a call for each person in a scene, and no others. It's at their first
+  scene's start minus both lead times, has that scene's location and their scenes in order, and leaves
+  them their whole lead time before each of their scenes.
+- Proved: when a call is worked out, it gets the offset from UTC that the day's time zone has at that
+  moment, and so falls on the date there.
+- Only tested: reading a scene's start from text, showing a time as text (tried in every zone), the
+  words of the mail, and that a valid breakdown is accepted and saved.
 
-Only tested:
-- Reading and showing local times, across midnight and clock changes, and the text of the mail and CSV.
-- That due mail is queued and sent, that it's cleared before the relay can accept it, and that the
-  relay's answer is recorded. So "nobody is mailed twice" rests on tests too, which simulate crashes,
-  power loss, lost replies and edits that race.
-- That the download has everyone's line, from the latest revision, and who may use each route.
-- The largest day, through the built program and a real SMTP conversation (test/largest_day.py, which
-  needs Python and OpenSSL).
+**Corrections** (src/delivery.stet, src/outbox.stet, src/mailer.stet)
+- Proved: a person is due a mail exactly when their call isn't the one that they're known to have been
+  mailed last, no mail to them is in flight, and this revision's hasn't been sent or given up on.
+- Proved: saving a revision, or recording the relay's answer, asks the queue for a job for whoever is
+  then due, unless the queue says that they have one. A job that finds its mail due offers it to the
+  relay, written from that person's call and addressed to them alone.
+- Proved for every route and job: a mail is only put in flight with the person's own call from the
+  latest revision, and only if that isn't what they're known to have been mailed last.
+- Checked at run time, on every change: whoever is due a mail, or has one in flight, has exactly one
+  job. The proofs can't see into the queue.
+- Only tested: that the queue runs its jobs, and how long a mail is retried.
+
+**Nobody is mailed twice** (src/delivery.stet, src/state.stet, src/mailer.stet)
+- Proved: the SMTP client is only told to complete a mail once that mail is saved as in flight, which
+  takes a later revision than any that the person's record says they may have been mailed.
+  package.stet rules out the client's other ways to send.
+- Proved for every route and job: a mail in flight stays on record until it becomes the last one mailed
+  or is taken back, and the last one is only replaced by a later revision's that was in flight.
+- Proved: a try only takes a mail back, or reports it as failed, after the SMTP client has said that
+  the relay didn't take it. It only reports it as accepted if the client said so.
+- Only tested: that the client's answers are true, and that the queue runs one try of a job at a time
+  and records that try's own answer. The tests simulate crashes, power loss, lost replies and edits
+  that race.
+
+**The sheet** (src/sheet.stet)
+- Proved: every saved day can be downloaded. The file is written from its latest revision, with exactly
+  one row for each person who has a call, and for each who has yet to be told that they're cut. A row
+  has that person's address, call date and location. It's marked `accepted` exactly when its call is
+  the one that they're known to have been mailed last.
+- Only tested: the other cells' text, the order of the rows, and how the CSV is quoted.
+
+**Access and limits** (src/state.stet, src/day_routes.stet)
+- Proved for every route and job: only an assistant director or the admin changes a day, its revisions
+  count up by one, and everyone who is called has a record of their mail.
+- Proved: each route in src/day_routes.stet needs an account.
+- Checked at run time, on every change: the limit of 5,000 recipients. The proved rules in
+  `State.rules` are checked then too.
+- Only tested: signing in, who may manage accounts, and that a stranger can't tell that a day exists.
+
+The scripts in test/ run the built program against a real SMTP conversation, and need Python and
+OpenSSL. They try the largest day, and `SMTP_LOGIN` with a relay that takes it, refuses it or offers
+no TLS. slow/mended_login.py, which is run by hand, checks that mail goes out once a login is put right.
