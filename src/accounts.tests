@@ -32,6 +32,14 @@ test "only the admin adds and removes accounts" {
   })
 }
 
+test "an account that's named by an email address can be removed" {
+  with_server(() => {
+    dee = assistant_director("dee@example.com")
+    expect admin().delete("/accounts/dee@example.com").status() == 204
+    expect dee.put(day_path, usual_day()).status() == 401
+  })
+}
+
 test "a new password replaces the one that the admin chose" {
   with_server(() => {
     change = `{"old_password":"dee password","new_password":"only dee knows"}`
