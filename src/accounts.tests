@@ -1,4 +1,4 @@
-import server/scenarios { anonymous }
+import server/scenarios { anonymous, as_user }
 import ./scenes { add_account, admin, assistant_director, day_path, usual_day, with_server }
 
 with scenarios
@@ -37,6 +37,32 @@ test "an account that's named by an email address can be removed" {
     dee = assistant_director("dee@example.com")
     expect admin().delete("/accounts/dee@example.com").status() == 204
     expect dee.put(day_path, usual_day()).status() == 401
+  })
+}
+
+// Names are put together from these, since random text seldom looks like an address or a path.
+const name_parts: List<Text> = ["dee", "Zoë", "@", "@example.com", ".", " ", "/", "%41", "?", "+"]
+
+type NamePart = Int where 0 <= it < name_parts.size
+type NameParts = List<NamePart> where 1 <= it.size <= 4
+
+test "any account that's added can be removed, and then has no access" (parts: NameParts) {
+  name = parts.map(part => name_parts[part]).join("")
+  login = json.object().put("name", name).put("password", "a long password")
+  with_server(() => {
+    boss = admin()
+    added = boss.post("/accounts", (copy login).put("role", "office").finish())
+    if added.status() != 201 {
+      expect added.text_at("error") == "bad_name"
+      return
+    }
+
+    leaver = as_user("leaver").with_login(anonymous().post("/login", (copy login).finish()))
+    expect leaver.get("/days").status() == 200
+
+    expect boss.delete("/accounts/{name.percent_encode()}").status() == 204
+    expect leaver.get("/days").status() == 401
+    expect anonymous().post("/login", (copy login).finish()).status() == 401
   })
 }
 
