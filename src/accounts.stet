@@ -56,7 +56,8 @@ fn add(admin: Staff<Text>, request: Request, form: NewAccount) -> Response {
 
 fn remove(admin: Staff<Text>, request: Request, name: Str) -> Response {
   database.write(request, admin, (_, tx) => {
-    member = error.found(tx.members.by_name(name))
+    // `by_name` skips a name that looks like an address, since nobody here confirms theirs.
+    member = error.found(tx.members.any_by_name(name))
     members.remove_account(edit tx, member.id, members.as_staff(admin), database)
     http.empty(204)
   })
