@@ -40,6 +40,15 @@ test "an account that's named by an email address can be removed" {
   })
 }
 
+test "an admin can remove another, even the first" {
+  with_server(() => {
+    (first, second) = (admin(), add_account("ada", "admin"))
+    expect second.delete("/accounts/ADA").status() == 403
+    expect second.delete("/accounts/admin").status() == 204
+    expect first.get("/days").status() == 401
+  })
+}
+
 // Names are put together from these, since random text seldom looks like an address or a path.
 const name_parts: List<Text> = ["dee", "Zoë", "@", "@example.com", ".", " ", "/", "%41", "?", "+"]
 
