@@ -55,12 +55,15 @@ const name_parts: List<Text> = ["dee", "Zoë", "@", "@example.com", ".", " ", "/
 type NamePart = Int where 0 <= it < name_parts.size
 type NameParts = List<NamePart> where 1 <= it.size <= 4
 
-test "any account that's added can be removed, and then has no access" (parts: NameParts) {
+test "any account that's added can be removed, and then has no access" (
+  parts: NameParts,
+  role: Role,
+) {
   name = parts.map(part => name_parts[part]).join("")
   login = json.object().put("name", name).put("password", "a long password")
   with_server(() => {
     boss = admin()
-    added = boss.post("/accounts", (copy login).put("role", "office").finish())
+    added = boss.post("/accounts", (copy login).put("role", role.name).finish())
     if added.status() != 201 {
       expect added.text_at("error") == "bad_name"
       return
