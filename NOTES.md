@@ -22,6 +22,7 @@
 4. The last mail that I'm sent is never older than one that I was sent before.
 5. The download shows the latest revision, and marks me until my mail for it has been accepted.
 6. Only an assistant director changes a day, and only the production's accounts see one.
+7. An admin can remove any account but their own, and it loses its access at once.
 
 ## Other rules
 

@@ -14,7 +14,7 @@ those whose day changed get a correction. The production office downloads the sh
 | `SMTP` | The mail relay's `HOST:PORT`, which has to offer TLS. `log` prints the mail instead |
 | `SMTP_LOGIN` | `user:password@HOST`, if the relay needs a login |
 | `MAIL_FROM`, `PRODUCTION` | The sender's address and, optionally, its name |
-| `ADMIN_NAME`, `ADMIN_PASSWORD` | The first account, which adds the others |
+| `ADMIN_NAME`, `ADMIN_PASSWORD` | The first account, which adds the others. Each name is only used once, so to replace a lost admin, start with a new one |
 | `HOST`, `PORT`, `DATA` | Where it listens and keeps its data: 127.0.0.1, 8080 and `data` by default |
 | `HOSTS` | The host names that it answers to, once it's deployed |
 
@@ -49,7 +49,7 @@ The roles are `office`, `assistant_director` and `admin`, and each includes thos
 | `GET /days/:date/sheet.csv` | office | The latest sheet |
 | `POST /login` | anyone | Takes `name` and `password`, and gives a `token` |
 | `POST /logout`, `POST /password` | office | The second takes `old_password` and `new_password` |
-| `POST /accounts`, `DELETE /accounts/:name` | admin | The first takes `name`, `password` and `role` |
+| `POST /accounts`, `DELETE /accounts/:name` | admin | The first takes `name`, `password` and `role`. The second removes any account but your own, even another admin's |
 
 The sheet's Mail column says `accepted` once the relay has accepted a mail with that person's current
 call. Until then it says `NOT ACCEPTED`, and why: `still trying`, `failed` or `may have been sent`.

@@ -11,4 +11,6 @@ limits src/main.stet
   nobody may use server/mail except mail.relay, mail.Relay.with_login_from_env, mail.try_send_smtp_if
   only src/mailer may use src/delivery.Delivery.hand_over, src/delivery.Delivery.finish
   only src/mailer may use src/delivery.Delivery.give_up
+  // These skip server/members' own checks, so that an admin can remove any other account.
+  only src/accounts may use members.allowed_by_app, members.Members.any_by_name
   nobody may use saved_state.Tx.skip_proof

@@ -54,11 +54,17 @@ fn add(admin: Staff<Text>, request: Request, form: NewAccount) -> Response {
   })
 }
 
+// An admin may remove anyone but themselves, so there's always an admin left.
 fn remove(admin: Staff<Text>, request: Request, name: Str) -> Response {
   database.write(request, admin, (_, tx) => {
     // `by_name` skips a name that looks like an address, since nobody here confirms theirs.
     member = error.found(tx.members.any_by_name(name))
-    members.remove_account(edit tx, member.id, members.as_staff(admin), database)
+    if member.id == tx.user_id {
+      fail error.new(403, "you can't remove your own account", code: "own_account")
+    }
+
+    // `as_staff` doesn't cover another admin.
+    members.remove_account(edit tx, member.id, members.allowed_by_app(), database)
     http.empty(204)
   })
 }

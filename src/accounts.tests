@@ -1,3 +1,4 @@
+import tasks
 import server/scenarios { anonymous, as_user }
 import ./scenes { add_account, admin, assistant_director, day_path, usual_day, with_server }
 
@@ -46,6 +47,18 @@ test "an admin can remove another, even the first" {
     expect second.delete("/accounts/ADA").status() == 403
     expect second.delete("/accounts/admin").status() == 204
     expect first.get("/days").status() == 401
+  })
+}
+
+test "of two admins who remove each other at once, one is left" {
+  with_server(() => {
+    (admins, rivals) = ([admin(), add_account("ada", "admin")], ["ada", "admin"])
+    statuses = simulate(only: [], () => {
+      tasks.map_index(2, i => admins[i].delete("/accounts/{rivals[i]}").status())
+    })
+
+    expect statuses.sorted() == [204, 401]
+    expect admins.map(it => it.get("/days").status()).sorted() == [200, 401]
   })
 }
 
