@@ -152,6 +152,22 @@ test "a resend is a new revision, for just those whose mail failed or wasn't con
   })
 }
 
+test "a correction that wasn't confirmed is still a correction when it's resent" {
+  with_server(() => {
+    dee = day_mailed()
+    set_peer("smtp", :drop)
+    _ = dee.put(day_path, bo_at(12))
+    wait(2s)
+
+    set_peer("smtp", :ok)
+    since = checkpoint()
+    _ = dee.post("{day_path}/resend", "")
+    wait(5s)
+    expect subjects(since, "bo")
+      == ["CORRECTION: Shoot of Tue 2 Mar 2027, revision 3: call at 11:45 on Tue 2 Mar"]
+  })
+}
+
 fn revisions_mailed(since: Checkpoint, name: Str) -> List<Int> {
   subjects(since, name).map(subject => {
     subject.cut_text("revision ").1?.cut(':').0.to_int() else panic("a subject has its revision")
