@@ -47,3 +47,30 @@ test "someone who is cut is told so" {
   expect message.subject == "CORRECTION: Shoot of Tue 2 Mar 2027, revision 2: no call"
   expect message.text.contains("You're no longer called for this day.")
 }
+
+type Hour = Int where 6 <= it <= 8
+type Fate = accepted | unconfirmed(has_arrived: Bool) | declined
+
+// One revision's call for the person, if they have one, and what becomes of its mail.
+data Turn { hour: Hour?, fate: Fate }
+
+test "a mail that changes what the person has read always says CORRECTION" (turns: List<Turn>) {
+  var ann = Delivery("Ann"), inbox = List<Call?>(), may_have_read = List<Call?>()
+  for i, Turn { hour, fate } in turns {
+    letter = Letter { revision: i + 1, call: hour.map(it => call_at("2027-03-02T0{it}:00")) }
+    is_correction = compose(date, ann, letter).subject.starts_with("CORRECTION: ")
+    if not ann.hand_over(letter) { continue }
+
+    if inbox.last() is some(known) and known != letter.call { expect is_correction }
+    if may_have_read.all(call => call == letter.call) { expect not is_correction }
+
+    if fate is :declined {
+      ann.take_back()
+      continue
+    }
+
+    ann.finish(is_confirmed: fate is :accepted)
+    may_have_read.push(letter.call)
+    if fate is :accepted | :unconfirmed(true) { inbox.push(letter.call) }
+  }
+}
