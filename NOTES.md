@@ -36,6 +36,8 @@
 - Changing someone's address sends their call to the new one, and "no longer called" to the old one.
 - Someone who was mailed a call and is then in no scene is told so. They stay on the sheet, as
   "no call", until that mail is accepted.
+- A mail's subject begins with CORRECTION if the person may have been mailed a different call for that
+  day. So a correction that's resent says so again, and a first mail that's resent doesn't.
 - A day can't be deleted. To cancel it, save it with no scenes.
 - Editing a day that has passed mails corrections, as for any other.
 - Mail that hasn't gone yet is replaced by the latest revision's, or dropped if the change is undone.

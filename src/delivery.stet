@@ -14,6 +14,7 @@ pub type Delivery {
   pub readonly in_flight: Letter? = none,
   pub readonly failed_revision: Revision? = none,
   pub readonly times_declined: Int = 0,
+  has_been_corrected: Bool = false,
 }
   claim if @in_flight is some(letter) { letter.revision > (@last?.letter.revision else 0) }
   // A revision stays used up, unless the relay is known not to have taken its mail.
@@ -77,6 +78,12 @@ pub fn Delivery.is_due(self, latest: Letter) -> Bool {
   @status(latest) is :waiting
 }
 
+// Returns whether the person may have been mailed a different call from this one. It isn't enough
+// to look at the last mail, since an unconfirmed one may never have arrived.
+pub fn Delivery.is_corrected_by(self, letter: Letter) -> Bool {
+  @has_been_corrected or @last is some(last) and last.letter.call != letter.call
+}
+
 // Records that the relay is about to be given `letter`. Returns false if it mustn't be.
 pub fn Delivery.hand_over(edit self, letter: Letter) -> Bool {
   claim result == (old self).is_due(letter)
@@ -100,7 +107,9 @@ pub fn Delivery.finish(edit self, is_confirmed: Bool) {
     self == old self
   }
 
-  if @in_flight.take() is some(letter) { @last = Mailed { letter, is_confirmed } }
+  letter = @in_flight.take() else return
+  @has_been_corrected = @is_corrected_by(letter)
+  @last = Mailed { letter, is_confirmed }
 }
 
 // Records that the relay certainly hasn't taken the letter in flight, so it can be tried again.

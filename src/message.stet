@@ -9,8 +9,7 @@ pub data Message { subject: Text, text: Text }
 // The call's own date is always spelled out, since on a night shoot it may not be the shoot's.
 pub fn compose(date: Date, to: Delivery, letter: Letter) -> Message {
   shoot = zone.format("%a %-d %b %Y", date.start_of_day())
-  is_correction = to.last is some(last) and last.letter.call != letter.call
-  prefix = if is_correction { "CORRECTION: " } else { "" }
+  prefix = if to.is_corrected_by(letter) { "CORRECTION: " } else { "" }
   (headline, details) = match letter.call {
     some(call) => (
       "call at {call.time.format("%H:%M on %a %-d %b")}",
