@@ -14,6 +14,7 @@ SMALL_DAY = {
 
 class Conversation(socketserver.StreamRequestHandler):
     def say(self, line):
+        time.sleep(self.server.delay)
         self.connection.sendall(line.encode() + b"\r\n")
 
     def handle(self):
@@ -76,6 +77,7 @@ class Relay(socketserver.ThreadingTCPServer):
         super().__init__(("127.0.0.1", self.port), Conversation)
         self.login = login
         self.offers_tls = True
+        self.delay = 0  # seconds before each reply
         self.to_defer = set()  # addresses whose next mail is deferred, after its last line
         self.accepted = []  # (address, revision) for each mail that it took
         self.logins_tried = []
