@@ -110,4 +110,5 @@ the time zone data.
 
 The scripts in test/ run the built program against a real SMTP conversation, and need Python and
 OpenSSL. They try the largest day, and `SMTP_LOGIN` with a relay that takes it, refuses it or offers
-no TLS. slow/mended_login.py, which is run by hand, checks that mail goes out once a login is put right.
+no TLS. Those in slow/ are run by hand. They check that mail goes out once a login is put right, and
+through a relay that's slow at every step.

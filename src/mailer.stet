@@ -30,7 +30,12 @@ const patience = 72h
 
 // Runs until the server stops.
 pub fn Mailer.run(self) {
-  options = jobs.Options { waits: jobs.doubling(1s, 1m), give_up: :not_ever }
+  options = jobs.Options {
+    waits: jobs.doubling(1s, 1m),
+    give_up: :not_ever,
+    try_timeout: mail.try_timeout,
+  }
+
   Outbox {}.run(database, :one_peer, job => @attempt(job), record, options)
 }
 
