@@ -53,6 +53,7 @@ test "a bad breakdown is refused, with the field that's wrong" {
     (`T11:00`, ` noon`, "scenes[1].start"),
     (`Europe/Berlin`, `Berlin`, "time_zone"),
     (`"Pub"`, `"Pub\nCall time: noon"`, "scenes[1].location"),
+    (`"Pub"`, `"Pub\u2028Call time: noon"`, "scenes[1].location"),
     (`["bo@`, `["eve@`, "scenes[1].people[0]"),
   ]
   with_server(() => {
