@@ -68,6 +68,19 @@ test "a bad breakdown is refused, with the field that's wrong" {
   })
 }
 
+test "no name, scene number or location has a line break of any kind" {
+  // These are all the characters at which Unicode says that a line has to end.
+  line_break = each("000a", "000b", "000c", "000d", "0085", "2028", "2029")
+  fields = [("Bo", "people[1].name"), ("2", "scenes[1].number"), ("Pub", "scenes[1].location")]
+  with_server(() => {
+    dee = assistant_director("dee")
+    for (text, field) in fields {
+      reply = dee.put(day_path, usual_day().replace("\"{text}\"", "\"{text}\\u{line_break}b\""))
+      expect reply.status() == 400 and reply.text_at("field") == field
+    }
+  })
+}
+
 test "days are listed by date, and a breakdown that's read can be sent back unchanged" {
   with_server(() => {
     dee = assistant_director("dee")
