@@ -125,7 +125,7 @@ fn PersonForm.read(self, path: Str) -> Person {
   email = Email.of(@email.lower_ascii()) else panic("it was put in lower case")
   if smtp.Address.parse(email) is none { fail invalid("{path}.email", "isn't an email address") }
   Person {
-    name: unicode.trim(@name),
+    name: read_line(@name, "{path}.name"),
     email,
     makeup_minutes: @makeup_minutes,
     wardrobe_minutes: @wardrobe_minutes,
@@ -154,8 +154,21 @@ fn SceneForm.read(self, path: Str, date: Date, local: Zone, emails: Set<Email>) 
     people.add(email)
   }
 
-  // Trimming keeps a stray space from counting as a change that needs a correction.
-  Scene { number: unicode.trim(@number), start, location: unicode.trim(@location), people }
+  number = read_line(@number, "{path}.number")
+  Scene { number, start, location: read_line(@location, "{path}.location"), people }
+}
+
+// Trimming keeps a stray space from counting as a change that needs a correction.
+fn read_line(line: Line, field: Str) -> Text {
+  claim if succeeds { result == unicode.trim(line) }
+
+  // `Line` allows the line and paragraph separators, so that it can show a saved day that has one.
+  trimmed = unicode.trim(line)
+  if trimmed.chars.any(c => c is '\u{2028}' | '\u{2029}') {
+    fail invalid(field, "must be one line")
+  }
+
+  trimmed
 }
 
 fn explain(misread: Misread) -> error.Sentence {
