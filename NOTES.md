@@ -11,6 +11,15 @@
   know what they were last mailed, so the next revision mails them even if their call is the same.
 - **Who uses one server?** We take it as one production, with one sheet for each date. Nobody can
   sign themselves up, since an account can send mail to any address.
+- **Should the first admin outrank the others?** Admins are equal, so any of them can remove the rest.
+  If that's abused, start the server with a new `ADMIN_NAME`. No route lists the accounts, so you
+  have to know an account's name to remove it.
+- **What should happen after a backup is restored?** The server doesn't know what it mailed since. The
+  sheet can then say `accepted` for someone who holds a later call, and revision numbers are used
+  again. We leave it to the assistant director to check those days. The alternative is a way to mail
+  everyone afresh.
+- **Should a start's minutes need both digits?** We read `T7:30` as 07:30, and likewise `T07:3` as
+  07:03. That may be a slip for 07:30, which could be refused instead.
 
 ## What must always hold
 
@@ -42,8 +51,9 @@
 - Editing a day that has passed mails corrections, as for any other.
 - Mail that hasn't gone yet is replaced by the latest revision's, or dropped if the change is undone.
 - Mail that the relay defers, or that can't reach it, is retried until three days after the day's
-  latest revision, and then marked as failed. A refused address is marked at once. Each later
-  revision tries those people again.
+  latest revision, and then marked as failed. An address that the relay calls bad is marked at once.
+  Any other refusal, such as 550 5.7.1 or 550 5.4.1, may be a sending limit, so it counts as deferred.
+  Each later revision tries those people again.
 - A day has at most 1,000 people and 100 scenes, in 8 MiB of JSON, and calls at most 5,000 addresses
   over all its revisions.
 - Names and locations are one line of up to 200 characters, and scene numbers of up to 20. Spaces

@@ -57,7 +57,7 @@ call. Until then it says `NOT ACCEPTED`, and why: `still trying`, `failed` or `m
 ## What's proved, and what's tested
 
 The proofs take Stet's libraries at their word, such as the store, the job queue, the SMTP client and
-the time zone data.
+the time zone data. What they say of earlier mail doesn't hold across a restore from a backup.
 
 **Call times** (src/breakdown_form.stet, src/call.stet, src/day.stet)
 - Proved: a breakdown that's accepted keeps everyone's lead times, and each scene's people and place in
@@ -66,8 +66,8 @@ the time zone data.
   them their whole lead time before each of their scenes.
 - Proved: when a call is worked out, it gets the offset from UTC that the day's time zone has at that
   moment, and so falls on the date there.
-- Only tested: reading a scene's start from text, showing a time as text (tried in every zone), the
-  words of the mail, and that a valid breakdown is accepted and saved.
+- Only tested: finding the time zone by its name, reading a scene's start from text, showing a time as
+  text (tried in every zone), the words of the mail, and that a valid breakdown is accepted and saved.
 
 **Corrections** (src/delivery.stet, src/outbox.stet, src/mailer.stet)
 - Proved: a person is due a mail exactly when their call isn't the one that they're known to have been
@@ -79,7 +79,8 @@ the time zone data.
   latest revision, and only if that isn't what they're known to have been mailed last.
 - Checked at run time, on every change: whoever is due a mail, or has one in flight, has exactly one
   job. The proofs can't see into the queue.
-- Only tested: that the queue runs its jobs, and how long a mail is retried.
+- Only tested: that the queue runs its jobs, how long a mail is retried, when a resend makes a
+  revision, and which mails say CORRECTION.
 
 **Nobody is mailed twice** (src/delivery.stet, src/state.stet, src/mailer.stet)
 - Proved: the SMTP client is only told to complete a mail once that mail is saved as in flight, which
@@ -106,7 +107,8 @@ the time zone data.
 - Proved: each route in src/day_routes.stet needs an account.
 - Checked at run time, on every change: the limit of 5,000 recipients. The proved rules in
   `State.rules` are checked then too.
-- Only tested: signing in, who may manage accounts, and that a stranger can't tell that a day exists.
+- Only tested: signing in, who may manage accounts, that any account can be removed, and that a
+  stranger can't tell that a day exists.
 
 The scripts in test/ run the built program against a real SMTP conversation, and need Python and
 OpenSSL. They try the largest day, and `SMTP_LOGIN` with a relay that takes it, refuses it or offers
