@@ -2,18 +2,6 @@
 
 ## Open questions about the spec
 
-- **Is a person's "location" only where they report?** We take it as their first scene's location,
-  and their "scene list" as the scene numbers in shooting order. So when one of their later scenes
-  moves in time or place and keeps its order, they get no correction. Their mail says nothing about
-  those times and places, so it doesn't go stale.
-- **What if the relay never says whether it took a mail?** "Nobody is mailed twice" wins: it isn't
-  sent again for that revision, and the sheet marks them "may have been sent". We then don't
-  know what they were last mailed, so the next revision mails them even if their call is the same.
-- **Who uses one server?** We take it as one production, with one sheet for each date. Nobody can
-  sign themselves up, since an account can send mail to any address.
-- **Should the first admin outrank the others?** Admins are equal, so any of them can remove the rest.
-  If that's abused, start the server with a new `ADMIN_NAME`. No route lists the accounts, so you
-  have to know an account's name to remove it.
 - **What should happen after a backup is restored?** The server doesn't know what it mailed since. The
   sheet can then say `accepted` for someone who holds a later call, and revision numbers are used
   again. We leave it to the assistant director to check those days. The alternative is a way to mail
@@ -35,6 +23,11 @@
 
 ## Other rules
 
+- One server is one production, with one sheet for each date. Nobody can sign themselves up.
+- Admins are equal, so any of them can remove the rest, even the first.
+- A person's location is where they report, which is their first scene's, and their scene list is the
+  scene numbers in shooting order. So when one of their later scenes moves in time or place and keeps
+  its order, they get no correction.
 - Scenes are listed in shooting order, so none starts before the one above it. Reordering them means
   giving them new start times too, unless they start together.
 - A scene starts on the shoot's date or the next, and a shoot is in the years 2000 to 2999.
@@ -50,6 +43,8 @@
 - A day can't be deleted. To cancel it, save it with no scenes.
 - Editing a day that has passed mails corrections, as for any other.
 - Mail that hasn't gone yet is replaced by the latest revision's, or dropped if the change is undone.
+- A mail that the relay never confirms isn't sent again for its revision, and is marked "may have been
+  sent". The next revision mails that person again, even if their call is the same.
 - Mail that the relay defers, or that can't reach it, is retried until three days after the day's
   latest revision, and then marked as failed. An address that the relay calls bad is marked at once.
   Any other refusal, such as 550 5.7.1 or 550 5.4.1, may be a sending limit, so it counts as deferred.
