@@ -1,6 +1,6 @@
 import tasks
-import server/scenarios { anonymous, kill, start }
-import ./scenes { assistant_director, day_path, usual_day, with_server }
+import server/scenarios { anonymous, checkpoint, kill, start }
+import ./scenes { assistant_director, breakdown, day_path, mailed, scene, usual_day, with_server }
 
 with scenarios
 
@@ -65,6 +65,17 @@ test "a bad breakdown is refused, with the field that's wrong" {
 
     expect dee.put("/days/0000-01-01", usual_day()).text_at("field") == "date"
     expect dee.put(day_path, usual_day()).status() == 201
+  })
+}
+
+test "a start that's short of a digit isn't saved or mailed" {
+  slip = each("2027-03-02T07:3", "2027-03-02T7:30", "2027-3-2T07:30", "2027-03-02T07:3+01:00")
+  with_server(() => {
+    (dee, since) = (assistant_director("dee"), checkpoint())
+    reply = dee.put(day_path, breakdown([scene("7", slip, "Pub", "ann bo cy")]))
+    expect reply.status() == 400 and reply.text_at("field") == "scenes[0].start"
+    expect reply.body == dee.put(day_path, breakdown([scene("7", "noon", "Pub", "ann")])).body
+    expect dee.get(day_path).status() == 404 and mailed(since).is_empty()
   })
 }
 
