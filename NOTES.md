@@ -6,8 +6,6 @@
   sheet can then say `accepted` for someone who holds a later call, and revision numbers are used
   again. We leave it to the assistant director to check those days. The alternative is a way to mail
   everyone afresh.
-- **Should a start's minutes need both digits?** We read `T7:30` as 07:30, and likewise `T07:3` as
-  07:03. That may be a slip for 07:30, which could be refused instead.
 
 ## What must always hold
 
@@ -20,6 +18,7 @@
 5. The download shows the latest revision, and marks me until my mail for it has been accepted.
 6. Only an assistant director changes a day, and only the production's accounts see one.
 7. An admin can remove any account but their own, and it loses its access at once.
+8. A start that's short of a digit is never saved or mailed.
 
 ## Other rules
 
@@ -31,6 +30,7 @@
 - Scenes are listed in shooting order, so none starts before the one above it. Reordering them means
   giving them new start times too, unless they start together.
 - A scene starts on the shoot's date or the next, and a shoot is in the years 2000 to 2999.
+- A start has four digits for its year, and two each for its month, day, hour and minute.
 - A start that the clocks skip is refused. One that they show twice needs its offset, as in `+01:00`.
 - Lead times are elapsed minutes, from 0 to 1,440 each, and are 0 if they're left out.
 - A call time also differs if it's the same instant but the day's new time zone shows it differently.

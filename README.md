@@ -66,8 +66,9 @@ the time zone data. What they say of earlier mail doesn't hold across a restore 
   them their whole lead time before each of their scenes.
 - Proved: when a call is worked out, it gets the offset from UTC that the day's time zone has at that
   moment, and so falls on the date there.
-- Only tested: finding the time zone by its name, reading a scene's start from text, showing a time as
-  text (tried in every zone), the words of the mail, and that a valid breakdown is accepted and saved.
+- Only tested: finding the time zone by its name, reading a scene's start from text (and refusing one
+  that's short of a digit), showing a time as text (tried in every zone), the words of the mail, and
+  that a valid breakdown is accepted and saved.
 
 **Corrections** (src/delivery.stet, src/outbox.stet, src/mailer.stet)
 - Proved: a person is due a mail exactly when their call isn't the one that they're known to have been

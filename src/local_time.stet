@@ -17,6 +17,7 @@ pub type Misread = malformed | skipped | ambiguous | wrong_offset
 // Reads a time such as 2027-03-02T21:30. It may end in its offset from UTC, and has to if the
 // clocks show it twice.
 pub fn LocalTime.parse(local: Zone, text: Str) -> LocalTime {
+  if not has_every_digit(text) { fail Misread.malformed }
   parsed = zone.parse("%FT%R", text) else zone.parse("%FT%R%:z", text) else fail Misread.malformed
   if parsed.offset is some(offset) {
     given = LocalTime.in_zone(local, parsed.moment() else fail Misread.malformed)
@@ -29,6 +30,12 @@ pub fn LocalTime.parse(local: Zone, text: Str) -> LocalTime {
     :ambiguous(_, _) => fail Misread.ambiguous
     :skipped(_, _) => fail Misread.skipped
   }
+}
+
+// `zone.parse` takes a number that's short of a digit, so it would read T07:3 as 07:03.
+fn has_every_digit(text: Str) -> Bool {
+  shape = "0000-00-00T00:00"
+  text.size >= shape.size and every i in 0..shape.size { text[i].is_digit() == shape[i].is_digit() }
 }
 
 pub fn LocalTime.date(self) -> Date { time.date(@at + Duration.from_seconds(@utc_offset)) }

@@ -7,6 +7,7 @@ fn reread(text: Str) -> Text { LocalTime.parse(berlin(), text).iso() }
 expect reread("2027-03-02T21:30") == "2027-03-02T21:30+01:00"
 expect reread("2027-07-02T21:30+02:00") == "2027-07-02T21:30+02:00"
 expect reread("2027-07-02T21:30+01:00") fails :wrong_offset
+expect reread(each("2027-03-02T21:30+01", "2027-03-02T21:30+0100")) == "2027-03-02T21:30+01:00"
 
 expect reread(
   each("", "21:30", "2027-03-02", "2027-02-30T08:00", "2027-03-02T08:00:30")
