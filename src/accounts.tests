@@ -62,6 +62,26 @@ test "of two admins who remove each other at once, one is left" {
   })
 }
 
+test "an admin sees the account that a removed admin left behind, and nobody else does" {
+  with_server(() => {
+    (boss, zed, eve) = (admin(), add_account("Zed", "office"), add_account("eve", "admin"))
+    spare = `{"name":"spare","password":"spare password","role":"admin"}`
+    expect eve.post("/accounts", spare).status() == 201
+    expect boss.delete("/accounts/eve").status() == 204
+
+    listed = boss.get("/accounts")
+    expect listed.status() == 200
+    expect listed.body
+      == `{"accounts":[{"name":"admin","role":"admin"},`
+        + `{"name":"spare","role":"admin"},{"name":"Zed","role":"office"}]}`
+    expect zed.get("/accounts").status() == 403 and anonymous().get("/accounts").status() == 401
+
+    expect boss.delete("/accounts/spare").status() == 204
+    expect boss.get("/accounts").body
+      == `{"accounts":[{"name":"admin","role":"admin"},{"name":"Zed","role":"office"}]}`
+  })
+}
+
 // Names are put together from these, since random text seldom looks like an address or a path.
 const name_parts: List<Text> = ["dee", "Zoë", "@", "@example.com", ".", " ", "/", "%41", "?", "+"]
 
