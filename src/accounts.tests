@@ -111,6 +111,50 @@ test "any account that's added can be removed, and then has no access" (
   })
 }
 
+// These are in the order of the list, which isn't the order of their bytes.
+const listed_names: List<Text> = ["_x", "Abe", "admin", "dee@example.com", "Zed", "zoe", "Émile"]
+
+type ListedName = Int where 0 <= it < listed_names.size
+type AccountStep = add(ListedName, Role) | remove(ListedName)
+type AccountSteps = List<AccountStep> where it.size <= 8
+
+test "the list has just the accounts that can sign in, and only an admin sees it" (
+  steps: AccountSteps,
+) {
+  set_time_limit(2m)
+  with_server(() => {
+    boss = admin()
+    var roles = Map<Text, Role>()
+    for step in steps {
+      match step {
+        :add(i, role) => {
+          name = listed_names[i]
+          form = json.object().put("name", name).put("password", "{name} password")
+          if boss.post("/accounts", form.put("role", role.name).finish()).status() == 201 {
+            roles[name] = role
+          }
+        }
+        :remove(i) => _ = boss.delete("/accounts/{listed_names[i].percent_encode()}")
+      }
+    }
+
+    list = boss.get("/accounts").body
+    var expected = List<Text>()
+    for i, name in listed_names {
+      form = json.object().put("name", name).put("password", "{name} password")
+      login = anonymous().post("/login", form.finish())
+      if login.status() != 200 { continue }
+
+      role = roles.get(name) else Role.admin
+      expected.push(json.object().put("name", name).put("role", role.name).finish())
+      seen = as_user("user{i}").with_login(login).get("/accounts")
+      expect if role is :admin { seen.body == list } else { seen.status() == 403 }
+    }
+
+    expect list == "\{\"accounts\":[{expected.join(",")}]}"
+  })
+}
+
 test "a new password replaces the one that the admin chose" {
   with_server(() => {
     change = `{"old_password":"dee password","new_password":"only dee knows"}`
