@@ -19,6 +19,7 @@
 6. Only an assistant director changes a day, and only the production's accounts see one.
 7. An admin can remove any account but their own, and it loses its access at once.
 8. A start that's short of a digit is never saved or mailed.
+9. An admin sees every account that can sign in, and nobody else sees the list.
 
 ## Other rules
 

@@ -49,6 +49,7 @@ The roles are `office`, `assistant_director` and `admin`, and each includes thos
 | `GET /days/:date/sheet.csv` | office | The latest sheet |
 | `POST /login` | anyone | Takes `name` and `password`, and gives a `token` |
 | `POST /logout`, `POST /password` | office | The second takes `old_password` and `new_password` |
+| `GET /accounts` | admin | Lists every account's `name` and `role`, by name, ignoring ASCII case. Removing an admin doesn't remove the accounts that they added, so look here afterwards |
 | `POST /accounts`, `DELETE /accounts/:name` | admin | The first takes `name`, `password` and `role`. The second removes any account but your own, even another admin's |
 
 The sheet's Mail column says `accepted` once the relay has accepted a mail with that person's current
@@ -102,14 +103,16 @@ the time zone data. What they say of earlier mail doesn't hold across a restore 
   the one that they're known to have been mailed last.
 - Only tested: the other cells' text, the order of the rows, and how the CSV is quoted.
 
-**Access and limits** (src/state.stet, src/day_routes.stet)
+**Access and limits** (src/state.stet, src/day_routes.stet, src/accounts.stet)
 - Proved for every route and job: only an assistant director or the admin changes a day, its revisions
   count up by one, and everyone who is called has a record of their mail.
-- Proved: each route in src/day_routes.stet needs an account.
+- Proved: each route in src/day_routes.stet needs an account. Each in src/accounts.stet needs a
+  staff account, apart from logging in or out and changing your own password. Sorting the accounts into a
+  list leaves none out, and keeps their roles.
 - Checked at run time, on every change: the limit of 5,000 recipients. The proved rules in
   `State.rules` are checked then too.
-- Only tested: signing in, who may manage accounts, that any account can be removed, and that a
-  stranger can't tell that a day exists.
+- Only tested: signing in, that only admins count as staff, that the list of accounts has just those
+  who can sign in, that any account can be removed, and that a stranger can't tell that a day exists.
 
 The scripts in test/ run the built program against a real SMTP conversation, and need Python and
 OpenSSL. They try the largest day, and `SMTP_LOGIN` with a relay that takes it, refuses it or offers

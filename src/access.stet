@@ -11,5 +11,9 @@ pub table Role       | level: Int {
 
 pub Role is Json
 
+pub fn Role.at_level(level: Int) -> Role {
+  Role.all.first_where(role => role.level == level) else panic("an account is only given a Role")
+}
+
 // A caller who may change days.
 pub type AssistantDirector = verbs.HasRole<Text, 1>

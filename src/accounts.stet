@@ -10,7 +10,13 @@ import ./access { Role }
 import ./state { database }
 
 pub fn add_routes(edit router: http.Router<Text>) {
+  // Every route about other people's accounts is for admins, who are the server's staff.
+  claim before http.Router.adds(_, route, _) {
+    route.entry is :staff or route.text is "POST /login" | "POST /logout" | "POST /password"
+  }
+
   router.write("POST /logout", log_out)
+  router.read("GET /accounts", list)
   router.write("DELETE /accounts/:name", remove)
 
   // These hash a password, so they get a longer time limit.
@@ -41,6 +47,26 @@ fn change_password(caller: SignedIn<Text>, request: Request, form: PasswordChang
     database,
     (_, member) => { member.to_response() },
   )
+}
+
+data ListedAccount is Json { name: Text, role: Role }
+data AccountList is Json { accounts: List<ListedAccount> }
+
+fn list(_: Staff<Text>, request: Request) -> AccountList {
+  everyone = database.members()
+  request.compute(() => AccountList { accounts: listed(everyone.list().items) })
+}
+
+fn listed(everyone: [members.Member]) -> List<ListedAccount> {
+  // Nobody is left out, or shown with another role.
+  claim result.size == everyone.size
+  claim every member in everyone {
+    result.any(it => it.name == member.name and it.role.level == member.role)
+  }
+
+  everyone
+    .map(member => ListedAccount { name: member.name, role: Role.at_level(member.role) })
+    .sorted_by(it => it.name.lower_ascii())
 }
 
 data NewAccount is Json { name: Text, password: Text, role: Role }
