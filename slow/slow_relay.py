@@ -1,9 +1,9 @@
 #!/usr/bin/env python3
 """A relay that's slow at every step of the conversation still gets the mail, at the first try.
 
-The conversation has to last over a minute, which is a job's usual limit. A scene can't show this,
-since its relay is only slow to confirm. Run it in an empty folder, with PROGRAM, PORT and URL set
-as they are for the scripts in test/.
+The conversation has to last over a minute, which is a job's usual limit. src/mail_faults.tests has
+the same in simulated time. Run this in an empty folder, with PROGRAM, PORT and URL set as they are
+for the scripts in test/.
 """
 import pathlib, sys
 

@@ -1,11 +1,12 @@
 // What happens to the mail when the relay, the disk or the server itself fails.
 import tasks
 import server/scenarios {
-  Checkpoint, TestClient, becomes_true, checkpoint, kill, move_clock, power_loss, send_sigterm,
-  set_peer, start, wait,
+  Checkpoint, TestClient, becomes_true, checkpoint, kill, listen_at, move_clock, power_loss,
+  send_sigterm, set_peer, start, wait, write_bytes,
 }
 import ./scenes {
-  assistant_director, day_path, mailed, marks, sheet_path, subjects, usual_day, with_server,
+  assistant_director, breakdown, day_path, mailed, marks, scene, sheet_path, subjects, usual_day,
+  with_relay_at, with_server,
 }
 
 with scenarios
@@ -130,6 +131,31 @@ test "a relay that takes minutes to answer gets one copy, which is marked as acc
     _ = dee.put(day_path, bo_at(12))
     wait(8m)
     expect mailed(since) == ["bo"] and bos_mark(dee) == "accepted"
+  })
+}
+
+// The usual relay is only slow to confirm, so this test plays one itself.
+test "a relay that takes 11 s over each reply gets the mail at the first try" {
+  conversation = [
+    ("220 relay", "EHLO"),
+    ("250-relay\r\n250 STARTTLS", "STARTTLS"),
+    ("220 go ahead", "EHLO"),
+    ("250 relay", "MAIL FROM"),
+    ("250 ok", "RCPT TO:<ann@example.com>"),
+    ("250 ok", "DATA"),
+    ("354 go ahead", "revision 1: call at 08:00"),
+    ("250 ok", "QUIT"),
+  ]
+  with_relay_at("localhost:2525", () => {
+    listen_at("relay", 2525)
+    dee = assistant_director("dee")
+    _ = dee.put(day_path, breakdown([scene("7", "2027-03-02T09:30", "Pub", "ann")]))
+    for (reply, next) in conversation {
+      wait(11s)
+      expect write_bytes("relay", "{reply}\r\n", 2s).body.contains(next)
+    }
+
+    expect becomes_true(5s, () => marks(dee) == ["Ann: accepted"])
   })
 }
 

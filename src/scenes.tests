@@ -4,11 +4,13 @@ import json
 import server/scenarios { Checkpoint, TestClient, anonymous, as_user, mail_relay_address, wait }
 import ./main
 
-pub fn with_server(scene: fn()) {
+pub fn with_server(scene: fn()) { with_relay_at(mail_relay_address("smtp"), scene) }
+
+pub fn with_relay_at(address: Str, scene: fn()) {
   settings: List<Text> = [
     "ADMIN_NAME=admin",
     "ADMIN_PASSWORD=admin password",
-    "SMTP={mail_relay_address("smtp")}",
+    "SMTP={address}",
     "MAIL_FROM=calls@example.com",
   ]
   scenarios.run(main.main, settings: settings.map(it => it[..]), scene)
