@@ -20,6 +20,7 @@
 7. An admin can remove any account but their own, and it loses its access at once.
 8. A start that's short of a digit is never saved or mailed.
 9. An admin sees every account that can sign in, and nobody else sees the list.
+10. Mail gets through a relay that's slow but keeps answering.
 
 ## Other rules
 

@@ -79,10 +79,11 @@ the time zone data. What they say of earlier mail doesn't hold across a restore 
   relay, written from that person's call and addressed to them alone.
 - Proved for every route and job: a mail is only put in flight with the person's own call from the
   latest revision, and only if that isn't what they're known to have been mailed last.
+- Proved: the queue is told to give each try the time that the SMTP client says it may need.
 - Checked at run time, on every change: whoever is due a mail, or has one in flight, has exactly one
   job. The proofs can't see into the queue.
-- Only tested: that the queue runs its jobs, how long a mail is retried, when a resend makes a
-  revision, and which mails say CORRECTION.
+- Only tested: that the queue runs its jobs, that mail gets through a slow relay, how long a mail is
+  retried, when a resend makes a revision, and which mails say CORRECTION.
 
 **Nobody is mailed twice** (src/delivery.stet, src/state.stet, src/mailer.stet)
 - Proved: the SMTP client is only told to complete a mail once that mail is saved as in flight, which

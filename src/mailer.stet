@@ -30,6 +30,9 @@ const patience = 72h
 
 // Runs until the server stops.
 pub fn Mailer.run(self) {
+  // A try has as long as server/mail says it may need, so a relay that's slow still gets the mail.
+  claim before Queue.run(_, _, _, _, _, given) { given.try_timeout >= mail.try_timeout }
+
   options = jobs.Options {
     waits: jobs.doubling(1s, 1m),
     give_up: :not_ever,
