@@ -1,5 +1,8 @@
 // Restoring a backup, and mailing everyone afterwards.
-import server/scenarios { TestClient, checkpoint, main_host, send_sigterm, start, wait }
+import server/scenarios {
+  PeerResponse, TestClient, becomes_true, checkpoint, main_host, send_sigterm, set_peer, start,
+  wait,
+}
 import ./scenes { admin, breakdown, day_path, mailed, marks, scene, subjects, with_server }
 
 with scenarios
@@ -41,5 +44,82 @@ test "after a restore, mailing everyone replaces a call that the server has forg
       "CORRECTION: Shoot of Tue 2 Mar 2027, revision 2: call at 06:00 on Tue 2 Mar",
       "CORRECTION: Shoot of Tue 2 Mar 2027, revision 2: call at 08:00 on Tue 2 Mar",
     ]
+  })
+}
+
+const cast: List<Text> = ["ann", "bo", "cy"]
+
+data Plan { is_early: Bool, needs: [Bool; 3] }
+type RelayState = working | down | refusing | silent
+type Step = revise(Plan) | relay(RelayState) | back_up | restore
+type Steps = List<Step> where it.size <= 6
+
+// What the server's files should say: the latest plan, and who has ever been called.
+data Memory { plan: Plan, called: Set<Text> = Set() }
+
+fn Plan.people(self) -> List<Text> { [0, 1, 2].filter(i => @needs[i]).map(i => cast[i]) }
+
+fn Plan.headline(self, name: Str) -> Text {
+  if not @people().has(name) { return "no call" }
+  (anns, others) = if @is_early { ("06:00", "07:30") } else { ("08:00", "09:30") }
+  "call at {if name == "ann" { anns } else { others }} on Tue 2 Mar"
+}
+
+fn revise(client: TestClient, edit memory: Memory, plan: Plan) {
+  _ = save(
+    client,
+    pub_scene(if plan.is_early { "07:30" } else { "09:30" }, plan.people().join(" ")),
+  )
+  memory.plan = plan
+  memory.called.extend(plan.people())
+}
+
+table response(state: RelayState) -> PeerResponse {
+  :working  => :ok
+  :down     => :down
+  :refusing => :status(550)
+  :silent   => :drop
+}
+
+test "whatever was mailed or forgotten, mailing everyone tells each what the sheet says" (
+  first: Plan,
+  steps: Steps,
+) {
+  set_time_limit(5m)
+  with_server(() => {
+    boss = admin()
+    var memory = Memory { plan: first }
+    revise(boss, edit memory, first)
+    var backup = Map<Text, List<u8>>(), backed_up: Memory? = none
+    for step in steps {
+      match step {
+        :revise(plan) => revise(boss, edit memory, plan)
+        :relay(state) => set_peer("smtp", response(state), optional: true)
+        :back_up => {
+          with_files(files => { backup = copy files })
+          backed_up = memory
+        }
+        :restore => {
+          memory = backed_up else continue
+          with_files(files => { files = copy backup })
+        }
+      }
+    }
+
+    set_peer("smtp", :down, optional: true)
+    wait(2s)
+    since = checkpoint()
+    revision = boss.post(everyone_path, "").int_at("revision")
+    expect marks(boss).size == memory.called.size
+    expect marks(boss).all(mark => mark.ends_with("NOT ACCEPTED: still trying"))
+
+    set_peer("smtp", :ok)
+    expect becomes_true(10m, () => marks(boss).all(mark => mark.ends_with(": accepted")))
+    expect mailed(since) == memory.called.keys().sorted()
+    for name in memory.called {
+      expect subjects(since, name) == [
+        "CORRECTION: Shoot of Tue 2 Mar 2027, revision {revision}: {memory.plan.headline(name)}",
+      ]
+    }
   })
 }
