@@ -2,17 +2,16 @@
 
 ## Open questions about the spec
 
-- **What should happen after a backup is restored?** The server doesn't know what it mailed since. The
-  sheet can then say `accepted` for someone who holds a later call, and revision numbers are used
-  again. We leave it to the assistant director to check those days. The alternative is a way to mail
-  everyone afresh.
+- **Does mailing everyone reach someone who was called and cut, with no mail on record?** We take it
+  that they may have been mailed, since a restore may have lost that mail. So they're told that
+  they're no longer called, even if it's the first that they hear of the day.
 
 ## What must always hold
 
 1. My call time is my first scene's start minus my makeup and wardrobe times, on the right day even
    across midnight or a clock change. It never leaves me too little time for any of my scenes.
 2. I get a correction if my call time, location or scene list differs from what I was last mailed,
-   and not otherwise.
+   and not otherwise, unless an admin asks to mail everyone.
 3. I'm never mailed twice for the same revision of a day.
 4. The last mail that I'm sent is never older than one that I was sent before.
 5. The download shows the latest revision, and marks me until my mail for it has been accepted.
@@ -21,6 +20,7 @@
 8. A start that's short of a digit is never saved or mailed.
 9. An admin sees every account that can sign in, and nobody else sees the list.
 10. Mail gets through a relay that's slow but keeps answering.
+11. After an admin asks to mail everyone about a day, no earlier mail for it counts as accepted.
 
 ## Other rules
 
@@ -42,9 +42,11 @@
   "no call", until that mail is accepted.
 - A mail's subject begins with CORRECTION if the person may have been mailed a different call for that
   day. So a correction that's resent says so again, and a first mail that's resent doesn't.
+  Once an admin has asked to mail everyone, that goes for all who had been called by then.
 - A day can't be deleted. To cancel it, save it with no scenes.
 - Editing a day that has passed mails corrections, as for any other.
 - Mail that hasn't gone yet is replaced by the latest revision's, or dropped if the change is undone.
+  One that's due because an admin asked to mail everyone is never dropped.
 - A mail that the relay never confirms isn't sent again for its revision, and is marked "may have been
   sent". The next revision mails that person again, even if their call is the same.
 - Mail that the relay defers, or that can't reach it, is retried until three days after the day's

@@ -44,6 +44,7 @@ The roles are `office`, `assistant_director` and `admin`, and each includes thos
 |-|-|-|
 | `PUT /days/:date` | assistant_director | Saves the whole breakdown. If it differs, it's the next revision, and mail goes out. With `If-Match`, gets 412 if the day has been revised since |
 | `POST /days/:date/resend` | assistant_director | If any mail failed or wasn't confirmed, makes a revision that mails those people again |
+| `POST /days/:date/mail-everyone` | admin | Makes a revision that mails everyone afresh, as after a restore |
 | `GET /days` | office | Lists the dates and their revisions |
 | `GET /days/:date` | office | The latest breakdown, in the form that `PUT` takes, with its `ETag` |
 | `GET /days/:date/sheet.csv` | office | The latest sheet |
@@ -54,6 +55,23 @@ The roles are `office`, `assistant_director` and `admin`, and each includes thos
 
 The sheet's Mail column says `accepted` once the relay has accepted a mail with that person's current
 call. Until then it says `NOT ACCEPTED`, and why: `still trying`, `failed` or `may have been sent`.
+
+## After restoring a backup
+
+The server doesn't know what it mailed after the backup, so people may hold calls that the sheet
+doesn't show, even where it says `accepted`. For each day that may have changed since:
+
+1. Save the breakdown as it should be now, if the restored one is out of date or missing.
+2. As an admin, send `POST /days/:date/mail-everyone`. Everyone who has a call is mailed it, and every
+   other address that was ever called that day is told that it no longer is. Each subject begins with
+   CORRECTION.
+3. Download the sheet, which marks each of them until that mail is accepted.
+
+This has two limits. Revision numbers may be used again, so people should go by the latest mail and
+not the highest number. And someone who was first called after the backup is unknown to the server,
+so unless step 1 calls them again, tell them yourself.
+
+Look at `GET /accounts` too, since a restore brings back any account that was removed since.
 
 ## What's proved, and what's tested
 

@@ -2,7 +2,7 @@
 import error
 import json { Json }
 import time { Date }
-import server/http { Request, Response, SignedIn }
+import server/http { Request, Response, SignedIn, Staff }
 import server/verbs { Verbs }
 import ./access { AssistantDirector }
 import ./breakdown_form { BreakdownForm }
@@ -19,6 +19,7 @@ pub fn add_routes(edit router: http.Router<Text>) {
   router.read("GET /days/:date", show)
   router.read("GET /days/:date/sheet.csv", download)
   router.write("POST /days/:date/resend", resend)
+  router.write("POST /days/:date/mail-everyone", mail_everyone)
   router.with(
     http.Options { max_body: 8 << 20, cpu: 2s },
     group => group.write("PUT /days/:date", save),
@@ -101,6 +102,16 @@ fn resend(director: AssistantDirector, request: Request, date: Date) -> Response
 
     revision = day.revision + 1
     outbox.publish(edit state, edit tx, date, day.as_revision(revision, tx.now))
+    http.json_of(200, DaySummary { date, revision })
+  })
+}
+
+// For after a restore, when people may hold mail that the server has no record of.
+fn mail_everyone(admin: Staff<Text>, request: Request, date: Date) -> Response {
+  database.write(request, admin, (state, tx) => {
+    day = error.found(state.days.get(date))
+    revision = day.revision + 1
+    outbox.publish_to_everyone(edit state, edit tx, date, day.as_revision(revision, tx.now))
     http.json_of(200, DaySummary { date, revision })
   })
 }

@@ -8,6 +8,7 @@ pub data Mailed { letter: Letter, is_confirmed: Bool }
 
 // `in_flight` is saved before the relay can accept the mail, so a crash can't lead to a second
 // copy. `times_declined` lets `State.rules` tell a mail that was taken back from one that was lost.
+// A mail from before the revision `forgotten_before` may not be the last that the person got.
 pub type Delivery {
   pub readonly name: Text,
   pub readonly last: Mailed? = none,
@@ -15,6 +16,7 @@ pub type Delivery {
   pub readonly failed_revision: Revision? = none,
   pub readonly times_declined: Int = 0,
   has_been_corrected: Bool = false,
+  pub readonly forgotten_before: Revision? = none,
 }
   claim if @in_flight is some(letter) { letter.revision > (@last?.letter.revision else 0) }
   // A revision stays used up, unless the relay is known not to have taken its mail.
@@ -39,6 +41,7 @@ pub type Status = accepted | waiting | sending | unconfirmed | failed
 // it that they aren't needed.
 pub spec fn Delivery.has_been_told(self, call: Call?) -> Bool {
   @in_flight is none
+    and (@last?.letter.revision else 0) >= (@forgotten_before else 0)
     and if @last is some(last) {
       last.is_confirmed and last.letter.call == call
     } else {
@@ -62,9 +65,10 @@ pub fn Delivery.status(self, latest: Letter) -> Status {
 
   if @in_flight is not none { return :sending }
   match @last {
-    none => if latest.call is none { return :accepted }
+    none => if latest.call is none and @forgotten_before is none { return :accepted }
     some(last) => {
-      if last.is_confirmed and last.letter.call == latest.call { return :accepted }
+      counts = last.is_confirmed and last.letter.revision >= (@forgotten_before else 0)
+      if counts and last.letter.call == latest.call { return :accepted }
       if last.letter.revision >= latest.revision { return :unconfirmed }
     }
   }
@@ -81,8 +85,14 @@ pub fn Delivery.is_due(self, latest: Letter) -> Bool {
 // Returns whether the person may have been mailed a different call from this one. It isn't enough
 // to look at the last mail, since an unconfirmed one may never have arrived.
 pub fn Delivery.is_corrected_by(self, letter: Letter) -> Bool {
-  @has_been_corrected or @last is some(last) and last.letter.call != letter.call
+  @has_been_corrected
+    or @forgotten_before is not none
+    or @last is some(last) and last.letter.call != letter.call
 }
+
+// Records that the person may hold any call, or none, until they're mailed `revision` or a later
+// one. What they were mailed stays on record, so that no revision is mailed twice.
+pub fn Delivery.forget_before(edit self, revision: Revision) { @forgotten_before = revision }
 
 // Records that the relay is about to be given `letter`. Returns false if it mustn't be.
 pub fn Delivery.hand_over(edit self, letter: Letter) -> Bool {

@@ -100,7 +100,7 @@ fn set_up(name: Str) -> Customer {
   Customer {
     people: [director, office],
     staff: [admin()],
-    staff_only: ["/accounts", "/accounts/*"],
+    staff_only: ["/accounts", "/accounts/*", "/days/:date/mail-everyone"],
     refused: [(office, "POST PUT DELETE /days/*")],
     leavers: [(spare, admin().new_request("DELETE", "/accounts/{name}-spare", ""))],
   }

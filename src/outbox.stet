@@ -48,6 +48,18 @@ pub fn publish(edit state: State, edit tx: Tx, date: Date, take day: Day) {
   }
 }
 
+// Like `publish`, but no earlier mail counts, so everyone who was ever called that day is mailed.
+// That includes those with no mail on record, since a restore may have lost it.
+pub fn publish_to_everyone(edit state: State, edit tx: Tx, date: Date, take day: Day) {
+  if tx.role < Role.admin.level { fail error.forbidden() }
+
+  for key in state.deliveries.all().under(date).keys() {
+    _ = state.deliveries.update(key, delivery => delivery.forget_before(day.revision))
+  }
+
+  publish(edit state, edit tx, date, day)
+}
+
 // Gives a delivery to everyone who is called for the first time, and updates the others' names.
 fn add_deliveries(edit state: State, date: Date, day: Day) {
   claim identical(state.days, old state.days)

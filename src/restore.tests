@@ -1,9 +1,11 @@
 // Restoring a backup, and mailing everyone afterwards.
 import server/scenarios {
-  PeerResponse, TestClient, becomes_true, checkpoint, main_host, send_sigterm, set_peer, start,
-  wait,
+  Behavior, PeerResponse, TestClient, anonymous, becomes_true, checkpoint, kill, main_host,
+  send_sigterm, set_peer, set_peer_behavior, start, wait,
 }
-import ./scenes { admin, breakdown, day_path, mailed, marks, scene, subjects, with_server }
+import ./scenes {
+  admin, assistant_director, breakdown, day_path, mailed, marks, scene, subjects, with_server,
+}
 
 with scenarios
 
@@ -44,6 +46,77 @@ test "after a restore, mailing everyone replaces a call that the server has forg
       "CORRECTION: Shoot of Tue 2 Mar 2027, revision 2: call at 06:00 on Tue 2 Mar",
       "CORRECTION: Shoot of Tue 2 Mar 2027, revision 2: call at 08:00 on Tue 2 Mar",
     ]
+  })
+}
+
+// Returns the admin, once Ann, Bo and Cy have been called, and Cy has been told that he's cut.
+fn cy_cut() -> TestClient {
+  boss = admin()
+  expect save(boss, pub_scene("09:30", "ann bo cy")) == 1
+  since = checkpoint()
+  expect save(boss, pub_scene("09:30", "ann bo")) == 2 and mailed(since) == ["cy"]
+  boss
+}
+
+fn correction(revision: Int, headline: Str) -> Text {
+  "CORRECTION: Shoot of Tue 2 Mar 2027, revision {revision}: {headline}"
+}
+
+test "mailing everyone is a new revision, for all who were ever called on that day alone" {
+  with_server(() => {
+    boss = cy_cut()
+    _ = boss.put("/days/2027-03-01", pub_scene("01:30", "ann cy"))
+    wait(5s)
+    (since, shown) = (checkpoint(), boss.get(day_path).body)
+    reply = boss.post(everyone_path, "")
+    expect reply.status() == 200 and reply.body == `{"date":"2027-03-02","revision":3}`
+    expect mailed(since) == ["ann", "bo", "cy"]
+    expect subjects(since, "ann") == [correction(3, "call at 08:00 on Tue 2 Mar")]
+    expect subjects(since, "bo") == [correction(3, "call at 09:30 on Tue 2 Mar")]
+    expect subjects(since, "cy") == [correction(3, "no call")]
+    expect marks(boss) == ["Ann: accepted", "Bo: accepted"] and boss.get(day_path).body == shown
+
+    later = checkpoint()
+    expect boss.post("{day_path}/resend", "").int_at("revision") == 3
+    expect boss.post("/days/2027-03-01/resend", "").int_at("revision") == 1
+    expect mailed(later).is_empty()
+  })
+}
+
+test "a mail to everyone stays due across a restart and a save, and has the latest call" {
+  with_server(() => {
+    boss = cy_cut()
+    _ = boss.post(everyone_path, "")
+    wait(5s)
+
+    set_peer_behavior("smtp", Behavior { response: :status(451), path: "bo@example.com" })
+    since = checkpoint()
+    expect boss.post(everyone_path, "").int_at("revision") == 4
+    expect mailed(since) == ["ann", "cy"]
+    expect marks(boss) == ["Ann: accepted", "Bo: NOT ACCEPTED: still trying"]
+
+    kill()
+    start([])
+    later = checkpoint()
+    expect save(boss, pub_scene("09:30", "ann bo").replace(":60", ":45")) == 5
+    expect mailed(later) == ["ann"]
+    expect subjects(later, "ann") == [correction(5, "call at 08:15 on Tue 2 Mar")]
+
+    set_peer("smtp", :ok)
+    wait(2m)
+    expect subjects(since, "bo") == [correction(5, "call at 09:30 on Tue 2 Mar")]
+    expect marks(boss) == ["Ann: accepted", "Bo: accepted"]
+  })
+}
+
+test "only an admin mails everyone, and only about a day that there is" {
+  with_server(() => {
+    (boss, dee, since) = (cy_cut(), assistant_director("dee"), checkpoint())
+    expect dee.post(everyone_path, "").status() == 403
+    expect anonymous().post(everyone_path, "").status() == 401
+    expect boss.post("/days/2027-03-03/mail-everyone", "").status() == 404
+    expect boss.get("/days").body == `{"days":[{"date":"2027-03-02","revision":2}]}`
+    expect mailed(since).is_empty()
   })
 }
 
@@ -117,9 +190,7 @@ test "whatever was mailed or forgotten, mailing everyone tells each what the she
     expect becomes_true(10m, () => marks(boss).all(mark => mark.ends_with(": accepted")))
     expect mailed(since) == memory.called.keys().sorted()
     for name in memory.called {
-      expect subjects(since, name) == [
-        "CORRECTION: Shoot of Tue 2 Mar 2027, revision {revision}: {memory.plan.headline(name)}",
-      ]
+      expect subjects(since, name) == [correction(revision, memory.plan.headline(name))]
     }
   })
 }

@@ -4,7 +4,7 @@ import server/saved_state { Tx }
 import server/store
 import ./access { Role }
 import ./breakdown { Email }
-import ./day { Day, Letter }
+import ./day { Day, Letter, Revision }
 import ./delivery { Delivery, Mailed }
 import ./outbox { Recipient }
 
@@ -80,7 +80,7 @@ pub State is saved_state.Stored {
     owed = deliveries.all_changes(before.deliveries, ((date, email), old_row, new_row) => {
       letter = new_row?.in_flight else return true
       if old_row?.in_flight is some(earlier) { return letter == earlier }
-      is_news(letter, old_row?.last)
+      is_news(letter, old_row?.last, old_row?.forgotten_before)
         and days.read(date, day => is_latest(letter, day, email)) == true
     })
 
@@ -152,7 +152,8 @@ fn State.has_needed_job(self, tx: Tx, key: (Date, Email)) -> Bool {
 }
 
 // These two don't call `Delivery.is_due` or `Day.letter_to`, or a slip there would be in both.
-fn is_news(letter: Letter, last: Mailed?) -> Bool {
+fn is_news(letter: Letter, last: Mailed?, forgotten_before: Revision?) -> Bool {
+  if (last?.letter.revision else 0) < (forgotten_before else 0) { return true }
   match last {
     some(mailed) => mailed.letter.call != letter.call or not mailed.is_confirmed
     none => letter.call is not none
