@@ -51,17 +51,32 @@ test "a mail that failed or wasn't confirmed waits for the next revision" {
 }
 
 type Place = docks | park
-type Step = revise(Place?) | send | accept | lose_reply(arrived: Bool) | defer | refuse
 
-// `inbox` is what has really reached the person, which a Delivery can't always know.
+type Step =
+  | revise(Place?)
+  | mail_everyone
+  | send
+  | accept
+  | lose_reply(arrived: Bool)
+  | defer
+  | refuse
+
+// `inbox` is what has really reached the person, which a Delivery can't always know. `asked_in` is
+// the revision that the latest request to mail everyone made.
 test "whatever the relay does, the status is true to the person's inbox" (steps: List<Step>) {
   var delivery = Delivery("Ann"), latest = Letter { revision: 1, call: none }
   var at_relay: Letter? = none
-  var inbox = List<Letter>()
+  var inbox = List<Letter>(), asked_in = 0
   for step in steps {
     match step {
       :revise(place) => {
         latest = Letter { revision: latest.revision + 1, call: place.map(it => call_at(it.name)) }
+      }
+      :mail_everyone => {
+        latest.revision += 1
+        delivery.forget_before(latest.revision)
+        asked_in = latest.revision
+        expect delivery.status(latest) == if at_relay is none { :waiting } else { :sending }
       }
       :send => if delivery.hand_over(latest) {
         expect at_relay is none
@@ -83,6 +98,8 @@ test "whatever the relay does, the status is true to the person's inbox" (steps:
     }
 
     for i in 1..inbox.size { expect inbox[i - 1].revision < inbox[i].revision }
-    if delivery.status(latest) is :accepted { expect inbox.last()?.call == latest.call }
+    if delivery.status(latest) is :accepted {
+      expect inbox.last()?.call == latest.call and (inbox.last()?.revision else 0) >= asked_in
+    }
   }
 }

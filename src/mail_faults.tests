@@ -5,8 +5,8 @@ import server/scenarios {
   send_sigterm, set_peer, start, wait, write_bytes,
 }
 import ./scenes {
-  assistant_director, breakdown, day_path, mailed, marks, scene, sheet_path, subjects, usual_day,
-  with_relay_at, with_server,
+  admin, assistant_director, breakdown, day_path, mailed, marks, scene, sheet_path, subjects,
+  usual_day, with_relay_at, with_server,
 }
 
 with scenarios
@@ -221,6 +221,34 @@ test "whatever fails while two directors revise a day, nobody is mailed twice or
       told = subjects(since, "bo").last()?.cut_text("call at ").1?.first_bytes(5)
         else panic("he was mailed")
       expect dee.get(sheet_path).body.contains("\"bo@example.com\",\"2027-03-02\",\"{told}\"")
+    }
+  })
+}
+
+test "whatever fails as everyone is mailed during a save, nobody is missed or mailed twice" {
+  set_time_limit(5m)
+  with_server(() => {
+    (dee, boss, since) = (day_mailed(), admin(), checkpoint())
+    replies = simulate(() => {
+      both = tasks.map_index(2, i => {
+        if i == 0 {
+          boss.post("{day_path}/mail-everyone", "")
+        } else {
+          dee.put(day_path, bo_at(12))
+        }
+      })
+
+      wait(2s)
+      both
+    })
+
+    expect becomes_true(20m, () => not marks(dee).any(mark => mark.ends_with("still trying")))
+    for name in ["Ann", "Bo", "Cy"] {
+      revisions = revisions_mailed(since, name.lower_ascii())
+      for i in 1..revisions.size { expect revisions[i - 1] < revisions[i] }
+      if replies[0].end is :status(200) and marks(dee).has("{name}: accepted") {
+        expect (revisions.last() else 0) >= replies[0].int_at("revision")
+      }
     }
   })
 }

@@ -109,6 +109,59 @@ test "a mail to everyone stays due across a restart and a save, and has the late
   })
 }
 
+test "someone whose mail is just going out is mailed again" {
+  is_cut = each(false, true)
+  with_server(() => {
+    (boss, since) = (admin(), checkpoint())
+    set_peer("smtp", :slow(20s))
+    _ = save(boss, pub_scene("09:30", "ann"))
+    if is_cut { _ = save(boss, pub_scene("09:30", "")) }
+    revision = boss.post(everyone_path, "").int_at("revision")
+
+    // By now the relay has accepted the first mail, and not the second.
+    wait(20s)
+    expect marks(boss) == ["Ann: NOT ACCEPTED: still trying"]
+    wait(30s)
+    expect subjects(since, "ann") == [
+      "Shoot of Tue 2 Mar 2027, revision 1: call at 08:00 on Tue 2 Mar",
+      correction(revision, if is_cut { "no call" } else { "call at 08:00 on Tue 2 Mar" }),
+    ]
+    expect marks(boss).join("") == if is_cut { "" } else { "Ann: accepted" }
+  })
+}
+
+test "a mail to everyone that fails or isn't confirmed is marked, and goes with a resend" {
+  (trouble, mark) = each((RelayState.refusing, "failed"), (RelayState.silent, "may have been sent"))
+  with_server(() => {
+    boss = cy_cut()
+    set_peer("smtp", response(trouble))
+    _ = boss.post(everyone_path, "")
+    wait(2m)
+    expect marks(boss) == ["Ann", "Bo", "Cy"].map(name => "{name}: NOT ACCEPTED: {mark}")
+
+    set_peer("smtp", :ok)
+    since = checkpoint()
+    expect boss.post("{day_path}/resend", "").int_at("revision") == 4
+    expect mailed(since) == ["ann", "bo", "cy"]
+    expect subjects(since, "bo") == [correction(4, "call at 09:30 on Tue 2 Mar")]
+    expect marks(boss) == ["Ann: accepted", "Bo: accepted"]
+  })
+}
+
+test "someone who is first called after a mail to everyone gets a first mail, and nobody else any" {
+  with_server(() => {
+    boss = admin()
+    _ = save(boss, pub_scene("09:30", "ann"))
+    _ = boss.post(everyone_path, "")
+    wait(5s)
+    since = checkpoint()
+    _ = save(boss, pub_scene("09:30", "ann bo"))
+    expect mailed(since) == ["bo"]
+    expect subjects(since, "bo")
+      == ["Shoot of Tue 2 Mar 2027, revision 3: call at 09:30 on Tue 2 Mar"]
+  })
+}
+
 test "only an admin mails everyone, and only about a day that there is" {
   with_server(() => {
     (boss, dee, since) = (cy_cut(), assistant_director("dee"), checkpoint())
