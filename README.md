@@ -103,6 +103,15 @@ the time zone data. What they say of earlier mail doesn't hold across a restore 
 - Only tested: that the queue runs its jobs, that mail gets through a slow relay, how long a mail is
   retried, when a resend makes a revision, and which mails say CORRECTION.
 
+**Mailing everyone** (src/outbox.stet, src/delivery.stet, src/state.stet)
+- Proved: a revision that mails everyone makes the server forget the earlier mail of each address on
+  record for that day. Such a person isn't marked `accepted`, or known to have been mailed anything,
+  until a mail of that revision or a later one is accepted.
+- Proved for every route and job: only an admin's change forgets any mail, and only for a day that it
+  revises.
+- Only tested: that the route makes such a revision, with the same breakdown, and what people then
+  get. The tests put back older copies of the server's files, between drawn saves and relay faults.
+
 **Nobody is mailed twice** (src/delivery.stet, src/state.stet, src/mailer.stet)
 - Proved: the SMTP client is only told to complete a mail once that mail is saved as in flight, which
   takes a later revision than any that the person's record says they may have been mailed.

@@ -63,6 +63,11 @@ pub fn Delivery.status(self, latest: Letter) -> Status {
   claim (result is :accepted) == @has_been_told(latest.call)
   claim (result is :waiting) == @is_owed(latest)
 
+  // Once everyone is to be mailed, nothing older passes for that mail, and nor does no mail at all.
+  claim if result is :accepted and @forgotten_before is some(asked_in) {
+    @last is some(last) and last.letter.revision >= asked_in
+  }
+
   if @in_flight is not none { return :sending }
   match @last {
     none => if latest.call is none and @forgotten_before is none { return :accepted }

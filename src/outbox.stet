@@ -7,7 +7,7 @@ import server/jobs
 import server/saved_state { Tx }
 import ./access { Role }
 import ./breakdown { Email }
-import ./day { Day }
+import ./day { Day, Revision }
 import ./delivery { Delivery }
 import ./state { State }
 
@@ -51,13 +51,57 @@ pub fn publish(edit state: State, edit tx: Tx, date: Date, take day: Day) {
 // Like `publish`, but no earlier mail counts, so everyone who was ever called that day is mailed.
 // That includes those with no mail on record, since a restore may have lost it.
 pub fn publish_to_everyone(edit state: State, edit tx: Tx, date: Date, take day: Day) {
-  if tx.role < Role.admin.level { fail error.forbidden() }
-
-  for key in state.deliveries.all().under(date).keys() {
-    _ = state.deliveries.update(key, delivery => delivery.forget_before(day.revision))
+  claim if succeeds { publish(date: date) returned _ }
+  claim if succeeds {
+    every email: Email {
+      if (old state).deliveries.row((date, email)) is not none {
+        forgotten_before(state, (date, email)) == day.revision
+      }
+    }
   }
 
+  claim if succeeds {
+    state.days.row(date) is some(saved) and identical(saved, day)
+  }
+
+  if tx.role < Role.admin.level { fail error.forbidden() }
+
+  forget_mail(edit state, date, day.revision)
   publish(edit state, edit tx, date, day)
+}
+
+fn forget_mail(edit state: State, date: Date, revision: Revision) {
+  claim identical(state.days, old state.days)
+  claim keeps_mail(old state, state)
+
+  // This goes for all of the day's deliveries, and for no other day's.
+  claim every key: (Date, Email) {
+    forgotten_before(state, key)
+      == if key.0 == date and (old state).deliveries.row(key) is not none {
+        some(revision)
+      } else {
+        forgotten_before(old state, key)
+      }
+  }
+
+  keys = state.deliveries.all().under(date).keys()
+  for done, key in keys {
+    invariant keeps_mail(old state, state)
+    invariant every any_key: (Date, Email) {
+      forgotten_before(state, any_key)
+        == if keys[..done].has(any_key) {
+          some(revision)
+        } else {
+          forgotten_before(old state, any_key)
+        }
+    }
+
+    _ = state.deliveries.update(key, delivery => delivery.forget_before(revision))
+  }
+}
+
+spec fn forgotten_before(state: State, key: (Date, Email)) -> Revision? {
+  state.deliveries.row(key)?.forgotten_before
 }
 
 // Gives a delivery to everyone who is called for the first time, and updates the others' names.
@@ -65,9 +109,16 @@ fn add_deliveries(edit state: State, date: Date, day: Day) {
   claim identical(state.days, old state.days)
   claim every email, _ in day.calls { state.deliveries.row((date, email)) is not none }
   claim keeps_mail(old state, state)
+  claim every key: (Date, Email) {
+    forgotten_before(state, key) == forgotten_before(old state, key)
+  }
 
   for done, person in day.breakdown.people {
     invariant keeps_mail(old state, state)
+    invariant every any_key: (Date, Email) {
+      forgotten_before(state, any_key) == forgotten_before(old state, any_key)
+    }
+
     invariant every earlier in day.breakdown.people[..done] {
       if day.calls.has(earlier.email) { state.deliveries.row((date, earlier.email)) is not none }
     }

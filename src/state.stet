@@ -75,6 +75,18 @@ pub State is saved_state.Stored {
       tx.keeps_rule("a person's last mail is only replaced by a later revision's", remembered)
     proved require kept_remembered
 
+    // Any other change to this would send mail that nobody asked for, or drop mail that's due.
+    asked = deliveries.all_changes(before.deliveries, ((date, _), old_row, new_row) => {
+      if new_row?.forgotten_before == old_row?.forgotten_before { return true }
+      revision = days.read(date, day => day.revision)
+      tx.role >= Role.admin.level
+        and revision != before.days.read(date, day => day.revision)
+        and new_row?.forgotten_before == revision
+    })
+
+    kept_asked = tx.keeps_rule("mail is only forgotten by an admin's new revision", asked)
+    proved require kept_asked
+
     // The next three rules follow a mail from start to end. Together with the claims on Delivery,
     // they leave only one way to use a revision twice, which is to take back a declined mail.
     owed = deliveries.all_changes(before.deliveries, ((date, email), old_row, new_row) => {

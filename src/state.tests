@@ -93,6 +93,32 @@ test "a person's last mail is only replaced by a later revision's" {
   expect broken_by(mailed(2), state => state.deliveries.remove((date, "ann"))) == rule
 }
 
+fn forgetting(take delivery: Delivery, revision: Revision) -> Delivery {
+  var forgotten = delivery
+  forgotten.forget_before(revision)
+  forgotten
+}
+
+// Returns the rule that's broken if Ann's delivery is replaced along with revision 3, or "".
+fn broken_by_revision(was: Delivery, now: Delivery, role: Role) -> Text {
+  broken_by(was, role, state => {
+    state.days.put(date, empty_day(3))
+    state.deliveries.put((date, "ann"), now)
+  })
+}
+
+test "mail is only forgotten by an admin's new revision" {
+  (rule, ann) = ("mail is only forgotten by an admin's new revision", mailed(1))
+  expect broken_by_revision(ann, forgetting(ann, 3), :admin) == ""
+  expect broken_by_revision(ann, forgetting(ann, 3), :assistant_director) == rule
+  expect broken_by_revision(ann, forgetting(ann, each(2, 4)), :admin) == rule
+
+  // The day isn't revised, and then forgotten mail counts again.
+  expect broken_by(ann, :admin, state => state.deliveries.put((date, "ann"), forgetting(ann, 2)))
+    == rule
+  expect broken_by_revision(forgetting(ann, 2), ann, :admin) == rule
+}
+
 test "a mail starts only with news of the person's latest call" {
   rule = "a mail starts only with news of the person's latest call"
   expect broken_by_step(mailed(1), sending(mailed(1), cut)) == ""
@@ -106,6 +132,10 @@ test "a mail starts only with news of the person's latest call" {
   first = sending(Delivery("Ann"), Letter { revision: 1, call: pub_call })
   expect broken_by_step(first, sending(mailed(1), cut)) == rule
   expect broken_by_step(Delivery("Ann"), sending(mailed(1), cut)) == rule
+
+  // Anything is news once an admin has asked to mail everyone.
+  forgotten = forgetting(Delivery("Ann"), 2)
+  expect broken_by_step(forgotten, sending(forgotten, cut)) == ""
 }
 
 test "a mail in flight is only forgotten if it's declined" {
