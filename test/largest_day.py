@@ -59,6 +59,18 @@ try:
     assert json.loads(call("POST", DAY + "/resend"))["revision"] == 4
     assert json.loads(call("GET", "/days"))["days"] == [{"date": "2027-03-02", "revision": 4}]
 
+    # Four more casts bring the day to its limit of 5,000 addresses, and then they're all mailed.
+    everyone = list(emails)
+    for cast in "abcd":
+        call("PUT", DAY, json.loads(json.dumps(day).replace("person-", f"{cast}-")))
+        wait_for(lambda: marks() == {"accepted": PEOPLE})
+        everyone += [email.replace("person-", f"{cast}-") for email in emails]
+
+    accepted.clear()
+    assert json.loads(call("POST", DAY + "/mail-everyone"))["revision"] == 9
+    wait_for(lambda: marks() == {"accepted": PEOPLE})
+    assert sorted(accepted) == [(email, 9) for email in sorted(everyone)]
+
     stop(server)
 finally:
     server.kill()
