@@ -45,7 +45,20 @@ try:
     wait_for(lambda: marks() == {"accepted": PEOPLE})
     assert accepted[PEOPLE:] == [(emails[7], 2)]
 
+    # Four more casts bring the day to its limit of 5,000 addresses, and then they're all mailed.
+    casts = ["a-", "b-", "c-", "d-", "person-"]
+    for cast in casts:
+        call("PUT", DAY, json.loads(json.dumps(day).replace("person-", cast)))
+        wait_for(lambda: marks() == {"accepted": PEOPLE})
+
+    accepted.clear()
+    assert json.loads(call("POST", DAY + "/mail-everyone"))["revision"] == 8
+    wait_for(lambda: marks() == {"accepted": PEOPLE})
+    assert sorted(accepted) == [(to.replace("person-", cast), 8) for cast in casts for to in emails]
+
     # A mail that's deferred after its last line wasn't sent, so undoing its change needs no other.
+    # This comes last, since the relay's 421 pauses the whole queue for a minute.
+    accepted.clear()
     to_defer.add(emails[7])
     day["people"][7]["wardrobe_minutes"] = 10
     call("PUT", DAY, day)
@@ -54,22 +67,10 @@ try:
     day["people"][7]["wardrobe_minutes"] = 5
     call("PUT", DAY, day)
     wait_for(lambda: marks() == {"accepted": PEOPLE})
-    assert len(accepted) == PEOPLE + 1
+    assert accepted == []
 
-    assert json.loads(call("POST", DAY + "/resend"))["revision"] == 4
-    assert json.loads(call("GET", "/days"))["days"] == [{"date": "2027-03-02", "revision": 4}]
-
-    # Four more casts bring the day to its limit of 5,000 addresses, and then they're all mailed.
-    everyone = list(emails)
-    for cast in "abcd":
-        call("PUT", DAY, json.loads(json.dumps(day).replace("person-", f"{cast}-")))
-        wait_for(lambda: marks() == {"accepted": PEOPLE})
-        everyone += [email.replace("person-", f"{cast}-") for email in emails]
-
-    accepted.clear()
-    assert json.loads(call("POST", DAY + "/mail-everyone"))["revision"] == 9
-    wait_for(lambda: marks() == {"accepted": PEOPLE})
-    assert sorted(accepted) == [(email, 9) for email in sorted(everyone)]
+    assert json.loads(call("POST", DAY + "/resend"))["revision"] == 10
+    assert json.loads(call("GET", "/days"))["days"] == [{"date": "2027-03-02", "revision": 10}]
 
     stop(server)
 finally:
