@@ -46,7 +46,7 @@
 - A day can't be deleted. To cancel it, save it with no scenes.
 - Editing a day that has passed mails corrections, as for any other.
 - Mail that hasn't gone yet is replaced by the latest revision's, or dropped if the change is undone.
-  One that's due because an admin asked to mail everyone is never dropped.
+  But once an admin has asked to mail everyone, no later save cancels a person's mail.
 - A mail that the relay never confirms isn't sent again for its revision, and is marked "may have been
   sent". The next revision mails that person again, even if their call is the same.
 - Mail that the relay defers, or that can't reach it, is retried until three days after the day's

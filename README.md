@@ -110,7 +110,7 @@ the time zone data. What they say of earlier mail doesn't hold across a restore 
 - Proved for every route and job: only an admin's change forgets any mail, and only for a day that it
   revises.
 - Only tested: that the route makes such a revision, with the same breakdown, and what people then
-  get. The tests put back older copies of the server's files, between drawn saves and relay faults.
+  get. The tests restore older copies of the server's files, between random saves and relay faults.
 
 **Nobody is mailed twice** (src/delivery.stet, src/state.stet, src/mailer.stet)
 - Proved: the SMTP client is only told to complete a mail once that mail is saved as in flight, which
@@ -135,12 +135,13 @@ the time zone data. What they say of earlier mail doesn't hold across a restore 
 - Proved for every route and job: only an assistant director or the admin changes a day, its revisions
   count up by one, and everyone who is called has a record of their mail.
 - Proved: each route in src/day_routes.stet needs an account. Each in src/accounts.stet needs a
-  staff account, apart from logging in or out and changing your own password. Sorting the accounts into a
-  list leaves none out, and keeps their roles.
+  staff account, apart from logging in or out and changing your own password.
+- Proved: the list of accounts has every one that server/members gives it, with its role.
 - Checked at run time, on every change: the limit of 5,000 recipients. The proved rules in
   `State.rules` are checked then too.
-- Only tested: signing in, that only admins count as staff, that the list of accounts has just those
-  who can sign in, that any account can be removed, and that a stranger can't tell that a day exists.
+- Only tested: signing in, that only admins count as staff, that the list is in order and has just
+  those who can sign in, that any account can be removed, and that a stranger can't tell that a day
+  exists.
 
 The scripts in test/ run the built program against a real SMTP conversation, and need Python and
 OpenSSL. They try the largest day, and `SMTP_LOGIN` with a relay that takes it, refuses it or offers
