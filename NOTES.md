@@ -2,9 +2,7 @@
 
 ## Open questions about the spec
 
-- **Does mailing everyone reach someone who was called and cut, with no mail on record?** We take it
-  that they may have been mailed, since a restore may have lost that mail. So they're told that
-  they're no longer called, even if it's the first that they hear of the day.
+None.
 
 ## What must always hold
 
@@ -15,12 +13,16 @@
 3. I'm never mailed twice for the same revision of a day.
 4. The last mail that I'm sent is never older than one that I was sent before.
 5. The download shows the latest revision, and marks me until my mail for it has been accepted.
-6. Only an assistant director changes a day, and only the production's accounts see one.
+6. Only an assistant director changes a day or a draft, and only the production's accounts see one.
 7. An admin can remove any account but their own, and it loses its access at once.
 8. A start that's short of a digit is never saved or mailed.
 9. An admin sees every account that can sign in, and nobody else sees the list.
 10. Mail gets through a relay that's slow but keeps answering.
 11. After an admin asks to mail everyone about a day, no earlier mail for it counts as accepted.
+12. Nothing in a draft is mailed, or changes the day or its sheet, until it's published.
+13. I publish exactly what I previewed, or nothing, even in a crash. Everyone marked `yes` is then due
+    a mail with the call shown. Nobody marked `no`, or left out, is mailed because of it.
+14. No draft number is used twice for a date.
 
 ## Other rules
 
@@ -43,6 +45,9 @@
 - A mail's subject begins with CORRECTION if the person may have been mailed a different call for that
   day. So a correction that's resent says so again, and a first mail that's resent doesn't.
   Once an admin has asked to mail everyone, that goes for all who had been called by then.
+- Mailing everyone reaches someone who was called and cut with no mail on record, since a restore may
+  have lost that mail. So "no longer called" may be the first that they hear of the day. Someone who
+  was only ever in a draft was never called, and is left out.
 - A day can't be deleted. To cancel it, save it with no scenes.
 - Editing a day that has passed mails corrections, as for any other.
 - Mail that hasn't gone yet is replaced by the latest revision's, or dropped if the change is undone.
@@ -57,3 +62,11 @@
   over all its revisions.
 - Names and locations are one line of up to 200 characters, and scene numbers of up to 20. Spaces
   around them are dropped, and no two of a day's scenes have the same number.
+- A date has at most one draft, which everyone shares. Saving the day directly, resending and mailing
+  everyone neither use nor change it. So publishing it replaces whatever was saved directly meanwhile.
+- Every save of a draft takes the next number, even if nothing in it changed. A refused one takes none.
+- A draft's ETag never matches a day's. Only saving a draft looks at If-Match, and discarding doesn't.
+- A draft's calls are worked out when it's saved, so newer time zone data can't change what's published.
+- A draft's addresses count toward the 5,000 only when it's published. One that would pass the limit
+  is saved and previewed as usual, and publishing it gets 409.
+- The preview has a person's name from the draft if they're among its people, even in no scene.
