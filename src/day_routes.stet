@@ -11,6 +11,9 @@ import ./outbox
 import ./sheet
 import ./state { database }
 
+// The limits for a route that saves a whole breakdown.
+pub const whole_day = http.Options { max_body: 8 << 20, cpu: 2s }
+
 pub fn add_routes(edit router: http.Router<Text>) {
   // Every route about days is for the production's accounts.
   claim before http.Router.adds(_, route, _) { route.entry is :credential | :staff }
@@ -20,10 +23,7 @@ pub fn add_routes(edit router: http.Router<Text>) {
   router.read("GET /days/:date/sheet.csv", download)
   router.write("POST /days/:date/resend", resend)
   router.write("POST /days/:date/mail-everyone", mail_everyone)
-  router.with(
-    http.Options { max_body: 8 << 20, cpu: 2s },
-    group => group.write("PUT /days/:date", save),
-  )
+  router.with(whole_day, group => group.write("PUT /days/:date", save))
 }
 
 data DaySummary is Json { date: Date, revision: Int }

@@ -14,6 +14,7 @@ import ./access { Role }
 import ./accounts
 import ./day_routes
 import ./delivery { Delivery }
+import ./draft_routes
 import ./mailer { Mailer }
 import ./state { database }
 
@@ -27,6 +28,7 @@ fn add_routes(edit router: http.Router<Text>, mailer: Mailer) {
 
   accounts.add_routes(edit router)
   day_routes.add_routes(edit router)
+  draft_routes.add_routes(edit router)
   router.background(() => mailer.run())
   router.health("/healthz", () => true)
 }

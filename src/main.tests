@@ -4,8 +4,8 @@ import server/request_search
 import server/scenarios { anonymous, checkpoint, last_as_reply }
 import server/two_worlds
 import ./scenes {
-  add_account, admin, assistant_director, breakdown, day_path, mailed, marks, scene, sheet_path,
-  usual_day, with_server,
+  add_account, admin, assistant_director, breakdown, day_path, draft_path, mailed, marks, scene,
+  sheet_path, usual_day, with_server,
 }
 
 with scenarios
@@ -97,6 +97,7 @@ fn set_up(name: Str) -> Customer {
   (director, office) = (assistant_director(name), add_account("{name}-office", "office"))
   spare = assistant_director("{name}-spare")
   _ = director.put(day_path, usual_day().replace("Pub", "{name}'s pub"))
+  _ = director.put(draft_path, usual_day().replace("Pub", "{name}'s cafe"))
   Customer {
     people: [director, office],
     staff: [admin()],
@@ -111,17 +112,18 @@ test "each route refuses those who may not use it" {
   access_test.run(with_server, set_up, [:shared("/*")])
 }
 
-test "a stranger and a removed account can't tell that there's a day" {
+test "a stranger and a removed account can't tell that there's a day or a draft" {
   set_time_limit(5m)
+  path = each(day_path, draft_path)
   two_worlds.run(with_server, worlds => {
     (dee, leaver) = (assistant_director("dee"), assistant_director("lee"))
     expect admin().delete("/accounts/lee").status() == 204
     _ = worlds.secretly(
       owner: dee,
       outsiders: [anonymous(), leaver],
-      () => dee.put(day_path, usual_day()),
+      () => dee.put(path, usual_day()),
     )
-    worlds.also_get([day_path, sheet_path])
+    worlds.also_get([day_path, sheet_path, draft_path])
   })
 }
 

@@ -54,6 +54,7 @@ pub fn breakdown(scenes: [Text]) -> Text {
 
 pub const day_path = "/days/2027-03-02"
 pub const sheet_path = "/days/2027-03-02/sheet.csv"
+pub const draft_path = "/days/2027-03-02/draft"
 
 // Ann and Cy start at the docks, and Bo joins Cy in the pub.
 pub fn usual_day() -> Text {

@@ -6,12 +6,16 @@ import ./access { Role }
 import ./breakdown { Email }
 import ./day { Day, Letter, Revision }
 import ./delivery { Delivery, Mailed }
+import ./draft { Draft, DraftNumber }
 import ./outbox { Recipient }
 
 pub type State {
   pub days: store.Table<Date, Day> = store.Table(),
   // There's a row for everyone who has had a call in any revision of the day.
   pub deliveries: store.Table<(Date, Email), Delivery> = store.Table(),
+  pub drafts: store.Table<Date, Draft> = store.Table(),
+  // This outlasts the date's draft, so that no number is used again.
+  pub last_draft_numbers: store.Table<Date, DraftNumber> = store.Table(),
 }
 
 pub State is store.Tables
@@ -50,7 +54,7 @@ pub State is saved_state.Stored {
 
   fn rules(before: State, after: State, edit tx: Tx) {
     // A new table won't compile until it's listed here.
-    State { days, deliveries } = after
+    State { days, deliveries, drafts, last_draft_numbers } = after
 
     revisions_count_up = days.all_changes(before.days, (_, old_day, new_day) => {
       new_day is some(day) and day.revision - 1 == (old_day?.revision else 0)
@@ -64,6 +68,25 @@ pub State is saved_state.Stored {
       days.all_changes(before.days, (_, _, _) => tx.role >= Role.assistant_director.level)
     kept_by_director = tx.keeps_rule("only an assistant director changes a day", by_director)
     proved require kept_by_director
+
+    drafted_by_director =
+      drafts.all_changes(before.drafts, (_, _, _) => tx.role >= Role.assistant_director.level)
+    kept_drafted_by_director =
+      tx.keeps_rule("only an assistant director changes a draft", drafted_by_director)
+    proved require kept_drafted_by_director
+
+    // So a number that was previewed can never come to stand for another breakdown.
+    numbers_count_up = last_draft_numbers.all_changes(before.last_draft_numbers, (_, was, now) => {
+      now is some(number) and number - 1 == (was else 0)
+    })
+
+    numbered = numbers_count_up and drafts.all_changes(before.drafts, (date, _, new_draft) => {
+      number = new_draft?.number else return true
+      last_draft_numbers.get(date) == number and before.last_draft_numbers.get(date) != number
+    })
+
+    kept_numbered = tx.keeps_rule("a draft is only saved under its date's next number", numbered)
+    proved require kept_numbered
 
     remembered = deliveries.all_changes(before.deliveries, (_, old_row, new_row) => {
       new_row is some(row)

@@ -189,3 +189,37 @@ test "everyone who has a call has a delivery" {
   day = day_calling(email, 3)
   expect is_allowed(state => state.days.put(date, day)) == (email == "ann")
 }
+
+// Returns the rule that this edit breaks, or "". The State has revision 2 of one day, and draft 2.
+fn broken_with_draft(role: Role = :assistant_director, make_edit: fn(edit State)) -> Text {
+  var before = State {}
+  before.days.put(date, empty_day(2))
+  put_draft(edit before, 2, last_number: 2)
+  var after = copy before, tx = saved_state.fake_tx("ann", Moment.epoch(), role.level)
+  make_edit(edit after)
+  saved_state.run_rules(before, after, edit tx)
+  tx.broken_rule.map(rule => "{rule.text()}") else ""
+}
+
+fn put_draft(edit state: State, number: DraftNumber, last_number: DraftNumber) {
+  state.drafts.put(date, Draft { number, day: empty_day(1) })
+  state.last_draft_numbers.put(date, last_number)
+}
+
+test "only an assistant director changes a draft" {
+  role = each(Role.all)
+  rule = if role is :office { "only an assistant director changes a draft" } else { "" }
+  expect broken_with_draft(role, state => put_draft(edit state, 3, last_number: 3)) == rule
+  expect broken_with_draft(role, state => state.drafts.remove(date)) == rule
+}
+
+test "a draft is only saved under its date's next number" {
+  rule = "a draft is only saved under its date's next number"
+  (number, last_number) = each((1, 1), (4, 4), (3, 2), (1, 3))
+  expect broken_with_draft(state => put_draft(edit state, number, last_number)) == rule
+
+  // Another breakdown takes the same number, and then the count is lost.
+  other = Draft { number: 2, day: day_calling("ann", 1) }
+  expect broken_with_draft(state => state.drafts.put(date, other)) == rule
+  expect broken_with_draft(state => state.last_draft_numbers.remove(date)) == rule
+}

@@ -1,0 +1,69 @@
+// The routes for preparing a day as a draft.
+import error
+import json { Json }
+import time { Date }
+import server/http { Request, Response, SignedIn }
+import server/verbs { Verbs }
+import ./access { AssistantDirector }
+import ./breakdown_form { BreakdownForm }
+import ./day { Day }
+import ./day_routes
+import ./draft { DraftNumber }
+import ./drafts
+import ./state { database }
+
+pub fn add_routes(edit router: http.Router<Text>) {
+  // Every route about drafts is for the production's accounts.
+  claim before http.Router.adds(_, route, _) { route.entry is :credential | :staff }
+
+  router.read("GET /drafts", list)
+  router.read("GET /days/:date/draft", show)
+  router.write("DELETE /days/:date/draft", discard)
+  router.with(day_routes.whole_day, group => group.write("PUT /days/:date/draft", save))
+}
+
+data DraftSummary is Json { date: Date, draft: Int }
+data DraftList is Json { drafts: List<DraftSummary> }
+
+fn list(_: SignedIn<Text>, request: Request) -> DraftList {
+  database.read(request, state => DraftList {
+    drafts: state.drafts.all()
+      .map(row => DraftSummary { date: row.key(), draft: row.value().number }),
+  })
+}
+
+// The reply can be edited and sent back, with its ETag in If-Match.
+fn show(_: SignedIn<Text>, request: Request, date: Date) -> Response {
+  database.read(request, state => {
+    draft = error.found(state.drafts.get(date))
+    http.json_of(200, BreakdownForm.of(draft.day.breakdown))
+      .header("etag", version(draft.number).etag())
+  })
+}
+
+// The prefix keeps a day's ETag from passing for a draft's, and a draft's for a day's.
+fn version(number: DraftNumber) -> http.Version { http.Version { tag: "draft-{number}" } }
+
+fn save(
+  director: AssistantDirector,
+  request: Request,
+  date: Date,
+  form: BreakdownForm,
+) -> Response {
+  edited = request.compute(() => Day(form.read(date)))
+  database.write(request, director.caller, (state, tx) => {
+    latest = state.drafts.read(date, draft => version(draft.number))
+    if request.check_preconditions(latest) is :precondition_failed {
+      fail error.new(412, "someone else has changed the draft", code: "stale_draft")
+    }
+
+    http.json_of(200, DraftSummary { date, draft: drafts.save(edit state, tx, date, edited) })
+  })
+}
+
+fn discard(director: AssistantDirector, request: Request, date: Date) -> Response {
+  database.write(request, director.caller, (state, tx) => {
+    drafts.discard(edit state, tx, date)
+    http.empty(204)
+  })
+}

@@ -1,0 +1,28 @@
+// The changes to a date's draft.
+import error
+import time { Date }
+import server/saved_state { Tx }
+import ./access { Role }
+import ./day { Day }
+import ./draft { Draft, DraftNumber }
+import ./state { State }
+
+// Saves or replaces the date's draft, and returns its number.
+pub fn save(edit state: State, tx: Tx, date: Date, take day: Day) -> DraftNumber {
+  check_role(tx)
+  number = (state.last_draft_numbers.get(date) else 0) + 1
+  state.last_draft_numbers.put(date, number)
+  state.drafts.put(date, Draft { number, day })
+  number
+}
+
+pub fn discard(edit state: State, tx: Tx, date: Date) {
+  check_role(tx)
+  if not state.drafts.has(date) { fail error.not_found() }
+  state.drafts.remove(date)
+}
+
+// The routes have checked this too, but a proof only sees the role that the change has.
+fn check_role(tx: Tx) {
+  if tx.role < Role.assistant_director.level { fail error.forbidden() }
+}
