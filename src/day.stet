@@ -42,6 +42,12 @@ pub fn Day.as_revision(take self, revision: Revision, now: Moment) -> Day {
   Day { ..self, revision, revised_at: now }
 }
 
+// Returns the revision that saving `edited` would make. The same breakdown again makes none.
+pub fn next_revision(latest: Day?, edited: Day) -> Revision? {
+  if latest is some(day) and day.breakdown == edited.breakdown { return none }
+  (latest?.revision else 0) + 1
+}
+
 // What a revision has to say to a person. With no call, it says that they aren't needed.
 pub data Letter { revision: Revision, call: Call? }
 

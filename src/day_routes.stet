@@ -9,7 +9,7 @@ import ./breakdown_form { BreakdownForm }
 import ./day { Day }
 import ./outbox
 import ./sheet
-import ./state { database }
+import ./state { State, database }
 
 // The limits for a route that saves a whole breakdown.
 pub const whole_day = http.Options { max_body: 8 << 20, cpu: 2s }
@@ -72,19 +72,19 @@ fn save(
 
   edited = request.compute(() => Day(form.read(date)))
   database.write(request, director.caller, (state, tx) => {
-    latest = state.days.get(date)
-    if request.check_preconditions(latest.map(day => version(day))) is :precondition_failed {
+    latest = state.days.read(date, day => version(day))
+    if request.check_preconditions(latest) is :precondition_failed {
       fail error.new(412, "someone else has changed the day", code: "stale_revision")
     }
 
-    if latest is some(day) and day.breakdown == edited.breakdown {
-      return http.json_of(200, DaySummary { date, revision: day.revision })
-    }
-
-    revision = (latest?.revision else 0) + 1
-    outbox.publish(edit state, edit tx, date, edited.as_revision(revision, tx.now))
-    http.json_of(if revision == 1 { 201 } else { 200 }, DaySummary { date, revision })
+    outbox.publish_if_changed(edit state, edit tx, date, edited)
+    reply_to_save(state, date, is_new_day: latest is none)
   })
+}
+
+pub fn reply_to_save(state: State, date: Date, is_new_day: Bool) -> Response {
+  summary = DaySummary { date, revision: state.revision(date) }
+  http.json_of(if is_new_day { 201 } else { 200 }, summary)
 }
 
 // Nobody is mailed twice for a revision, so another try for those whose mail failed or wasn't

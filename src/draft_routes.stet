@@ -19,7 +19,10 @@ pub fn add_routes(edit router: http.Router<Text>) {
   router.read("GET /drafts", list)
   router.read("GET /days/:date/draft", show)
   router.write("DELETE /days/:date/draft", discard)
-  router.with(day_routes.whole_day, group => group.write("PUT /days/:date/draft", save))
+  router.with(day_routes.whole_day, group => {
+    group.write("PUT /days/:date/draft", save)
+    group.write("POST /days/:date/draft/publish", publish)
+  })
 }
 
 data DraftSummary is Json { date: Date, draft: Int }
@@ -65,5 +68,15 @@ fn discard(director: AssistantDirector, request: Request, date: Date) -> Respons
   database.write(request, director.caller, (state, tx) => {
     drafts.discard(edit state, tx, date)
     http.empty(204)
+  })
+}
+
+data Previewed is Json { draft: Int, revision: Int }
+
+fn publish(director: AssistantDirector, request: Request, date: Date, seen: Previewed) -> Response {
+  database.write(request, director.caller, (state, tx) => {
+    is_new_day = not state.days.has(date)
+    drafts.publish(edit state, edit tx, date, seen.draft, seen.revision)
+    day_routes.reply_to_save(state, date, is_new_day)
   })
 }

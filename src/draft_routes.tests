@@ -1,8 +1,8 @@
 import tasks
 import server/scenarios { anonymous, checkpoint, kill, power_loss, start, wait }
 import ./scenes {
-  add_account, admin, assistant_director, breakdown, day_path, draft_path, mailed, scene,
-  sheet_path, usual_day, with_server,
+  add_account, admin, assistant_director, breakdown, day_path, draft_path, mailed, publish_draft,
+  scene, sheet_path, usual_day, with_server,
 }
 
 with scenarios
@@ -116,6 +116,7 @@ test "the office reads a draft but can't change it, and a stranger can do neithe
     for (client, status) in [(office, 403), (anonymous(), 401)] {
       expect client.put(draft_path, usual_day()).status() == status
       expect client.delete(draft_path).status() == status
+      expect publish_draft(client, draft: 1, revision: 0).status() == status
     }
   })
 }

@@ -5,6 +5,7 @@ import server/saved_state { Tx }
 import ./access { Role }
 import ./day { Day }
 import ./draft { Draft, DraftNumber }
+import ./outbox
 import ./state { State }
 
 // Saves or replaces the date's draft, and returns its number.
@@ -20,6 +21,21 @@ pub fn discard(edit state: State, tx: Tx, date: Date) {
   check_role(tx)
   if not state.drafts.has(date) { fail error.not_found() }
   state.drafts.remove(date)
+}
+
+// Saves the draft as the day, if it and the day's revision are still the ones that were previewed.
+pub fn publish(edit state: State, edit tx: Tx, date: Date, number: Int, revision: Int) {
+  draft = error.found(state.drafts.get(date))
+  if draft.number != number {
+    fail error.new(412, "the draft has changed since that preview", code: "stale_draft")
+  }
+
+  if state.revision(date) != revision {
+    fail error.new(412, "the day has changed since that preview", code: "stale_revision")
+  }
+
+  discard(edit state, tx, date)
+  outbox.publish_if_changed(edit state, edit tx, date, draft.day)
 }
 
 // The routes have checked this too, but a proof only sees the role that the change has.

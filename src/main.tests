@@ -4,8 +4,8 @@ import server/request_search
 import server/scenarios { anonymous, checkpoint, last_as_reply }
 import server/two_worlds
 import ./scenes {
-  add_account, admin, assistant_director, breakdown, day_path, draft_path, mailed, marks, scene,
-  sheet_path, usual_day, with_server,
+  add_account, admin, assistant_director, breakdown, day_path, draft_path, mailed, marks,
+  publish_draft, scene, sheet_path, usual_day, with_server,
 }
 
 with scenarios
@@ -97,6 +97,8 @@ fn set_up(name: Str) -> Customer {
   (director, office) = (assistant_director(name), add_account("{name}-office", "office"))
   spare = assistant_director("{name}-spare")
   _ = director.put(day_path, usual_day().replace("Pub", "{name}'s pub"))
+  revision = director.get("/days").int_at("days.0.revision")
+  _ = publish_draft(director, director.put(draft_path, usual_day()).int_at("draft"), revision)
   _ = director.put(draft_path, usual_day().replace("Pub", "{name}'s cafe"))
   Customer {
     people: [director, office],

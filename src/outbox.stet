@@ -7,7 +7,7 @@ import server/jobs
 import server/saved_state { Tx }
 import ./access { Role }
 import ./breakdown { Email }
-import ./day { Day, Revision }
+import ./day { Day, Revision, next_revision }
 import ./delivery { Delivery }
 import ./state { State }
 
@@ -46,6 +46,12 @@ pub fn publish(edit state: State, edit tx: Tx, date: Date, take day: Day) {
   for (_, email) in state.deliveries.all().under(date).keys() {
     queue_if_due(state, edit tx, Recipient { date, email })
   }
+}
+
+// Publishes `edited` as the next revision, unless the day already has that breakdown.
+pub fn publish_if_changed(edit state: State, edit tx: Tx, date: Date, take edited: Day) {
+  revision = next_revision(state.days.get(date), edited) else return
+  publish(edit state, edit tx, date, edited.as_revision(revision, tx.now))
 }
 
 // Like `publish`, but no earlier mail counts, so everyone who was ever called that day is mailed.

@@ -1,7 +1,9 @@
 // Helpers for the tests that run the real server on a simulated network, disk and clock.
 import csv
 import json
-import server/scenarios { Checkpoint, TestClient, anonymous, as_user, mail_relay_address, wait }
+import server/scenarios {
+  Checkpoint, Reply, TestClient, anonymous, as_user, mail_relay_address, wait,
+}
 import ./main
 
 pub fn with_server(scene: fn()) { with_relay_at(mail_relay_address("smtp"), scene) }
@@ -62,6 +64,10 @@ pub fn usual_day() -> Text {
     scene("1", "2027-03-02T08:00", "Docks", "ann cy"),
     scene("2", "2027-03-02T11:00", "Pub", "bo cy"),
   ])
+}
+
+pub fn publish_draft(client: TestClient, draft: Int, revision: Int) -> Reply {
+  client.post("{draft_path}/publish", "\{\"draft\":{draft},\"revision\":{revision}}")
 }
 
 // Lets the mail go out, and returns the name in each recipient's address, sorted.

@@ -22,6 +22,9 @@ pub State is store.Tables
 
 pub const database = saved_state.Database<State>.new()
 
+// Returns the day's latest revision, or 0 if the date has no day.
+pub fn State.revision(self, date: Date) -> Int { @days.read(date, day => day.revision) else 0 }
+
 // Returns what the day's latest revision has to say to this person.
 pub fn State.latest_letter(self, date: Date, email: Email) -> Letter {
   @days.read(date, day => day.letter_to(email)) else panic("a day is never removed")
@@ -87,6 +90,18 @@ pub State is saved_state.Stored {
 
     kept_numbered = tx.keeps_rule("a draft is only saved under its date's next number", numbered)
     proved require kept_numbered
+
+    // So saving a draft leaves its day alone, and revising a day in any other way leaves its draft.
+    only_published = drafts.all_changes(before.drafts, (date, old_draft, new_draft) => {
+      if after.revision(date) == before.revision(date) { return true }
+      Day { breakdown, calls, .. } = old_draft?.day else return false
+      new_draft is none
+        and days.read(date, day => day.breakdown == breakdown and day.calls == calls) == true
+    })
+
+    kept_only_published =
+      tx.keeps_rule("a draft only changes with its day by being published", only_published)
+    proved require kept_only_published
 
     remembered = deliveries.all_changes(before.deliveries, (_, old_row, new_row) => {
       new_row is some(row)

@@ -223,3 +223,22 @@ test "a draft is only saved under its date's next number" {
   expect broken_with_draft(state => state.drafts.put(date, other)) == rule
   expect broken_with_draft(state => state.last_draft_numbers.remove(date)) == rule
 }
+
+test "a draft only changes with its day by being published" {
+  rule = "a draft only changes with its day by being published"
+  expect "" == broken_with_draft(state => {
+    state.drafts.remove(date)
+    state.days.put(date, empty_day(3))
+  })
+
+  // Saving a draft revises the day, and then a revision with other calls discards the draft.
+  expect rule == broken_with_draft(state => {
+    put_draft(edit state, 3, last_number: 3)
+    state.days.put(date, empty_day(3))
+  })
+
+  expect rule == broken_with_draft(state => {
+    state.drafts.remove(date)
+    state.days.put(date, day_calling("ann", 3))
+  })
+}
