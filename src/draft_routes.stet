@@ -10,6 +10,7 @@ import ./day { Day }
 import ./day_routes
 import ./draft { DraftNumber }
 import ./drafts
+import ./sheet
 import ./state { database }
 
 pub fn add_routes(edit router: http.Router<Text>) {
@@ -18,6 +19,7 @@ pub fn add_routes(edit router: http.Router<Text>) {
 
   router.read("GET /drafts", list)
   router.read("GET /days/:date/draft", show)
+  router.read("GET /days/:date/draft/sheet.csv", download)
   router.write("DELETE /days/:date/draft", discard)
   router.with(day_routes.whole_day, group => {
     group.write("PUT /days/:date/draft", save)
@@ -42,6 +44,10 @@ fn show(_: SignedIn<Text>, request: Request, date: Date) -> Response {
     http.json_of(200, BreakdownForm.of(draft.day.breakdown))
       .header("etag", version(draft.number).etag())
   })
+}
+
+fn download(_: SignedIn<Text>, request: Request, date: Date) -> Response {
+  database.read(request, state => sheet.download_draft(state, date))
 }
 
 // The prefix keeps a day's ETag from passing for a draft's, and a draft's for a day's.

@@ -109,7 +109,7 @@ test "the office reads a draft but can't change it, and a stranger can do neithe
   with_server(() => {
     office = add_account("olga", "office")
     _ = admin().put(draft_path, usual_day())
-    for path in ["/drafts", draft_path] {
+    for path in ["/drafts", draft_path, "{draft_path}/sheet.csv"] {
       expect office.get(path).status() == 200 and anonymous().get(path).status() == 401
     }
 

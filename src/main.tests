@@ -125,7 +125,7 @@ test "a stranger and a removed account can't tell that there's a day or a draft"
       outsiders: [anonymous(), leaver],
       () => dee.put(path, usual_day()),
     )
-    worlds.also_get([day_path, sheet_path, draft_path])
+    worlds.also_get([day_path, sheet_path, draft_path, "{draft_path}/sheet.csv"])
   })
 }
 

@@ -1,16 +1,17 @@
-// The day's call sheet, as the production office downloads it.
+// The call sheet of a day or a draft, as the production office downloads it.
 import csv
 import error
 import time { Date }
 import server/http { Response }
 import server/sheets
-import ./breakdown { Email }
+import ./breakdown { Email, Person }
 import ./call { Call }
-import ./day { Day, Revision }
+import ./day { Day }
 import ./delivery { Delivery, Status }
 import ./state { State }
 
-data Line { name: Text, email: Email, call: Call?, status: Status }
+// A draft's lines have no status.
+data Line { name: Text, email: Email, call: Call?, status: Status? }
 
 // Someone who has been cut stays on the sheet until the mail that tells them so is accepted.
 fn line_for(day: Day, email: Email, delivery: Delivery) -> Line? {
@@ -28,11 +29,12 @@ fn line_for(day: Day, email: Email, delivery: Delivery) -> Line? {
   Line { name: delivery.name, email, call: letter.call, status }
 }
 
-table mark(status: Status) -> Str {
-  :accepted            => "accepted"
-  :waiting or :sending => "NOT ACCEPTED: still trying"
-  :unconfirmed         => "NOT ACCEPTED: may have been sent"
-  :failed              => "NOT ACCEPTED: failed"
+table mark(status: Status?) -> Str {
+  some(:accepted)                  => "accepted"
+  some(:waiting) or some(:sending) => "NOT ACCEPTED: still trying"
+  some(:unconfirmed)               => "NOT ACCEPTED: may have been sent"
+  some(:failed)                    => "NOT ACCEPTED: failed"
+  none                             => "NOT PUBLISHED"
 }
 
 const header: List<Text> = [
@@ -44,7 +46,6 @@ spec fn line_in(state: State, date: Date, day: Day, email: Email) -> Line? {
   line_for(day, email, try state.deliveries.row((date, email)))
 }
 
-// Returns the lines in order of call time, with those who have been cut at the end.
 fn all_lines(state: State, date: Date, day: Day) -> List<Line> {
   // Nobody has two lines.
   claim every email: Email { result.count(line => line.email == email) <= 1 }
@@ -93,13 +94,30 @@ fn all_lines(state: State, date: Date, day: Day) -> List<Line> {
     }
   }
 
-  lines.sort_by(line => (line.call is none, line.call?.time.at else Moment.epoch(), line.name[..]))
+  in_order(lines)
+}
+
+fn draft_lines(day: Day) -> List<Line> {
+  var lines = List<Line>()
+  for Person { name, email, .. } in day.breakdown.people {
+    if day.calls.get(email) is some(call) { lines.push(Line { name, email, call, status: none }) }
+  }
+
+  in_order(lines)
+}
+
+// Returns the lines in order of call time, with those who have been cut at the end.
+fn in_order(take lines: List<Line>) -> List<Line> {
+  lines.sort_by(line => {
+    (line.call is none, line.call?.time.at else Moment.epoch(), line.name[..], line.email[..])
+  })
+
   lines
 }
 
-fn cells(date: Date, revision: Revision, line: Line) -> List<Text> {
+fn cells(date: Date, revision: Str, line: Line) -> List<Text> {
   claim result.size == header.size
-  claim result[1] == "{revision}" and result[3] == line.email and result[9] == mark(line.status)
+  claim result[1] == revision and result[3] == line.email and result[9] == mark(line.status)
   claim if line.call is some(call) {
     result[4] == "{call.time.date()}"
       and result[5] == call.time.format("%R")
@@ -108,7 +126,7 @@ fn cells(date: Date, revision: Revision, line: Line) -> List<Text> {
     result[5] == "no call"
   }
 
-  person: List<Text> = ["{date}", "{revision}", line.name, line.email]
+  person: List<Text> = ["{date}", revision, line.name, line.email]
   person + call_cells(line.call) + [mark(line.status)]
 }
 
@@ -117,7 +135,7 @@ fn call_cells(call: Call?) -> List<Text> {
   ["{when.date()}", when.format("%R"), when.format("UTC%:z"), location, scenes.join(", ")]
 }
 
-fn write(date: Date, revision: Revision, lines: [Line]) -> csv.Writer {
+fn write(date: Date, revision: Str, lines: [Line]) -> csv.Writer {
   // The header comes first, and then a row for each line.
   claim csv.Writer.write_row.calls.size == 1 + lines.size
   claim before csv.Writer.write_row(_, row) {
@@ -145,7 +163,7 @@ pub fn download(state: State, date: Date) -> Response {
   claim before write(written_date, revision, lines) {
     state.days.row(date) is some(latest)
       and written_date == date
-      and revision == latest.revision
+      and revision == "{latest.revision}"
       and lines == all_lines(state, date, latest)
   }
 
@@ -156,5 +174,11 @@ pub fn download(state: State, date: Date) -> Response {
 
   day = error.found(state.days.get(date))
   name = "call-sheet-{date}-revision-{day.revision}.csv"
-  sheets.download(name, write(date, day.revision, all_lines(state, date, day)))
+  sheets.download(name, write(date, "{day.revision}", all_lines(state, date, day)))
+}
+
+pub fn download_draft(state: State, date: Date) -> Response {
+  draft = error.found(state.drafts.get(date))
+  name = "draft-{draft.number}-call-sheet-{date}.csv"
+  sheets.download(name, write(date, "DRAFT {draft.number}", draft_lines(draft.day)))
 }
