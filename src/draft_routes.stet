@@ -10,6 +10,7 @@ import ./day { Day }
 import ./day_routes
 import ./draft { DraftNumber }
 import ./drafts
+import ./preview
 import ./sheet
 import ./state { database }
 
@@ -19,6 +20,7 @@ pub fn add_routes(edit router: http.Router<Text>) {
 
   router.read("GET /drafts", list)
   router.read("GET /days/:date/draft", show)
+  router.read("GET /days/:date/draft/preview", show_preview)
   router.read("GET /days/:date/draft/sheet.csv", download)
   router.write("DELETE /days/:date/draft", discard)
   router.with(day_routes.whole_day, group => {
@@ -44,6 +46,10 @@ fn show(_: SignedIn<Text>, request: Request, date: Date) -> Response {
     http.json_of(200, BreakdownForm.of(draft.day.breakdown))
       .header("etag", version(draft.number).etag())
   })
+}
+
+fn show_preview(_: SignedIn<Text>, request: Request, date: Date) -> Response {
+  database.read(request, state => http.json_of(200, preview.of_draft(state, date)))
 }
 
 fn download(_: SignedIn<Text>, request: Request, date: Date) -> Response {

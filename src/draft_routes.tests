@@ -1,8 +1,8 @@
 import tasks
 import server/scenarios { anonymous, checkpoint, kill, power_loss, start, wait }
 import ./scenes {
-  add_account, admin, assistant_director, breakdown, day_path, draft_path, mailed, publish_draft,
-  scene, sheet_path, usual_day, with_server,
+  add_account, admin, assistant_director, breakdown, day_path, draft_path, mailed, preview_path,
+  publish_draft, scene, sheet_path, usual_day, with_server,
 }
 
 with scenarios
@@ -109,7 +109,7 @@ test "the office reads a draft but can't change it, and a stranger can do neithe
   with_server(() => {
     office = add_account("olga", "office")
     _ = admin().put(draft_path, usual_day())
-    for path in ["/drafts", draft_path, "{draft_path}/sheet.csv"] {
+    for path in ["/drafts", draft_path, preview_path, "{draft_path}/sheet.csv"] {
       expect office.get(path).status() == 200 and anonymous().get(path).status() == 401
     }
 

@@ -5,7 +5,7 @@ import server/scenarios { anonymous, checkpoint, last_as_reply }
 import server/two_worlds
 import ./scenes {
   add_account, admin, assistant_director, breakdown, day_path, draft_path, mailed, marks,
-  publish_draft, scene, sheet_path, usual_day, with_server,
+  preview_path, publish_draft, scene, sheet_path, usual_day, with_server,
 }
 
 with scenarios
@@ -125,7 +125,7 @@ test "a stranger and a removed account can't tell that there's a day or a draft"
       outsiders: [anonymous(), leaver],
       () => dee.put(path, usual_day()),
     )
-    worlds.also_get([day_path, sheet_path, draft_path, "{draft_path}/sheet.csv"])
+    worlds.also_get([day_path, sheet_path, draft_path, preview_path, "{draft_path}/sheet.csv"])
   })
 }
 

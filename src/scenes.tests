@@ -57,6 +57,7 @@ pub fn breakdown(scenes: [Text]) -> Text {
 pub const day_path = "/days/2027-03-02"
 pub const sheet_path = "/days/2027-03-02/sheet.csv"
 pub const draft_path = "/days/2027-03-02/draft"
+pub const preview_path = "/days/2027-03-02/draft/preview"
 
 // Ann and Cy start at the docks, and Bo joins Cy in the pub.
 pub fn usual_day() -> Text {
@@ -83,4 +84,12 @@ pub fn subjects(since: Checkpoint, name: Str) -> List<Text> {
 // Returns each row of the sheet as its name and its mark.
 pub fn marks(client: TestClient) -> List<Text> {
   csv.rows(client.get(sheet_path).body, ',')[1..].map(row => "{row[2]}: {row[9]}")
+}
+
+// Returns each person in the preview as their name and whether they'd be mailed.
+pub fn forecasts(client: TestClient) -> List<Text> {
+  shown = client.get(preview_path)
+  List.filled_by(Size(shown.int_at("people.size")), i => {
+    "{shown.text_at("people.{i}.name")}: {shown.text_at("people.{i}.mail")}"
+  })
 }

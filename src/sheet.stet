@@ -11,7 +11,7 @@ import ./delivery { Delivery, Status }
 import ./state { State }
 
 // A draft's lines have no status.
-data Line { name: Text, email: Email, call: Call?, status: Status? }
+pub data Line { name: Text, email: Email, call: Call?, status: Status? }
 
 // Someone who has been cut stays on the sheet until the mail that tells them so is accepted.
 fn line_for(day: Day, email: Email, delivery: Delivery) -> Line? {
@@ -46,7 +46,7 @@ spec fn line_in(state: State, date: Date, day: Day, email: Email) -> Line? {
   line_for(day, email, try state.deliveries.row((date, email)))
 }
 
-fn all_lines(state: State, date: Date, day: Day) -> List<Line> {
+pub fn all_lines(state: State, date: Date, day: Day) -> List<Line> {
   // Nobody has two lines.
   claim every email: Email { result.count(line => line.email == email) <= 1 }
 
