@@ -1,7 +1,7 @@
-import server/scenarios { PeerResponse, checkpoint, set_peer, wait }
+import server/scenarios { PeerResponse, becomes_true, checkpoint, set_peer, wait }
 import ./scenes {
-  admin, breakdown, day_path, draft_path, forecasts, mailed, marks, preview_path, publish_draft,
-  scene, usual_day, with_server,
+  admin, breakdown, day_path, draft_path, forecasts, marks, preview_path, publish_draft, scene,
+  subjects, with_server,
 }
 
 with scenarios
@@ -66,5 +66,82 @@ test "someone whose mail is waiting or in flight is a maybe, even if they're cut
     set_peer("smtp", :ok)
     wait(2m)
     expect forecasts(boss) == ["Ann: no"]
+  })
+}
+
+const cast: List<Text> = ["ann", "bo", "cy"]
+
+// `renames` changes the breakdown without changing any call.
+data Plan { is_early: Bool, renames: Bool, needs: [Bool; 3] }
+
+fn Plan.body(self) -> Text {
+  in_pub([0, 1, 2].filter(i => @needs[i]).map(i => cast[i]).join(" "))
+    .replace("09:30", if @is_early { "07:30" } else { "09:30" })
+    .replace("Ann", if @renames { "Anna" } else { "Ann" })
+}
+
+table RelayState | response: PeerResponse {
+  working        | :ok
+  down           | :down
+  refusing       | :status(550)
+  silent         | :drop
+  slow           | :slow(20s)
+}
+
+type Action = revise(Plan) | resend | mail_everyone
+data Step { relay: RelayState, action: Action }
+type Steps = List<Step> where it.size <= 3
+
+// The relay is as `meanwhile` has it between the preview and the publish.
+test "whatever was mailed before, publishing mails each `yes` the call shown, and no `no`" (
+  steps: Steps,
+  drafted: Plan,
+  meanwhile: RelayState,
+) {
+  set_time_limit(5m)
+  with_server(() => {
+    boss = admin()
+    _ = boss.put(draft_path, drafted.body())
+    for step in steps {
+      set_peer("smtp", step.relay.response, optional: true)
+      _ = match step.action {
+        :revise(plan) => boss.put(day_path, plan.body())
+        :resend => boss.post("{day_path}/resend", "")
+        :mail_everyone => boss.post("{day_path}/mail-everyone", "")
+      }
+
+      wait(5s)
+    }
+
+    (since, preview) = (checkpoint(), boss.get(preview_path))
+    set_peer("smtp", meanwhile.response, optional: true)
+    wait(30s)
+    set_peer("smtp", :ok, optional: true)
+    revision = publish_draft(boss, 1, preview.int_at("revision")).int_at("revision")
+    expect becomes_true(10m, () => not marks(boss).any(mark => mark.ends_with("still trying")))
+
+    var unlisted = Set.of(cast)
+    for i in 0..preview.int_at("people.size") {
+      name = copy preview.text_at("people.{i}.email").cut('@').0
+      _ = unlisted.swap_remove(name)
+      headline = if preview.json_at("people.{i}.proposed") == "null" {
+        "no call"
+      } else {
+        "call at {preview.text_at("people.{i}.proposed.time")[11..16]} on Tue 2 Mar"
+      }
+
+      got = subjects(since, name)
+      match preview.text_at("people.{i}.mail") {
+        "yes" => {
+          expect got is [only] and only.ends_with("revision {revision}: {headline}")
+        }
+        "no" => { expect got.is_empty() }
+        else => {
+          expect got.count(subject => subject.contains("revision {revision}:")) <= 1
+        }
+      }
+    }
+
+    for name in unlisted { expect subjects(since, name).is_empty() }
   })
 }
