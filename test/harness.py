@@ -10,6 +10,28 @@ SMALL_DAY = {
         {"number": "1", "start": "2027-03-02T08:00", "location": "Pub", "people": ["ann@example.com"]}
     ],
 }
+PEOPLE, SCENES = 1000, 100
+
+
+def largest_day(date, cast="person"):
+    """Everyone is in every scene, and names, numbers and locations are as long as they may be."""
+    emails = [f"{cast}-{i:04}@a-production.example.com" for i in range(PEOPLE)]
+    return {
+        "time_zone": "Europe/Berlin",
+        "people": [
+            {"name": f"{i:N>200}", "email": email, "makeup_minutes": i}
+            for i, email in enumerate(emails)
+        ],
+        "scenes": [
+            {
+                "number": f"{i:S>20}",
+                "start": f"{date}T{20 + i // 60}:{i % 60:02}",
+                "location": "L" * 200,
+                "people": emails,
+            }
+            for i in range(SCENES)
+        ],
+    }
 
 
 class Conversation(socketserver.StreamRequestHandler):
@@ -134,8 +156,8 @@ class Admin:
         print(f"{method} {path}: sent {len(data or '')}, got {len(text)}, {time.time() - began:.2f} s")
         return text
 
-    def marks(self):
-        sheet = csv.DictReader(io.StringIO(self.call("GET", DAY + "/sheet.csv")))
+    def marks(self, path=DAY):
+        sheet = csv.DictReader(io.StringIO(self.call("GET", path + "/sheet.csv")))
         return collections.Counter(row["Mail"] for row in sheet)
 
 

@@ -1,28 +1,10 @@
 #!/usr/bin/env python3
 """Runs the largest day through the built server, with a real SMTP conversation over TLS."""
 import json
-from harness import DAY, Admin, Relay, start_server, stop, wait_for
+from harness import DAY, PEOPLE, Admin, Relay, largest_day, start_server, stop, wait_for
 
-PEOPLE, SCENES = 1000, 100
-
-# Everyone is in every scene, and names, numbers and locations are as long as they may be.
-emails = [f"person-{i:04}@a-production.example.com" for i in range(PEOPLE)]
-day = {
-    "time_zone": "Europe/Berlin",
-    "people": [
-        {"name": f"{i:N>200}", "email": email, "makeup_minutes": i}
-        for i, email in enumerate(emails)
-    ],
-    "scenes": [
-        {
-            "number": f"{i:S>20}",
-            "start": f"2027-03-02T{20 + i // 60}:{i % 60:02}",
-            "location": "L" * 200,
-            "people": emails,
-        }
-        for i in range(SCENES)
-    ],
-}
+day = largest_day("2027-03-02")
+emails = [person["email"] for person in day["people"]]
 
 relay = Relay()
 accepted, to_defer = relay.accepted, relay.to_defer
