@@ -65,6 +65,14 @@ fn save(
   date: Date,
   form: BreakdownForm,
 ) -> Response {
+  // What's drafted is the breakdown that was sent, on the date that it was sent for.
+  claim before drafts.save(_, _, drafted_date, day) {
+    drafted_date == date
+      and any BreakdownForm.read(sent, read_date) returned breakdown {
+        identical(sent, form) and read_date == date and identical(day.breakdown, breakdown)
+      }
+  }
+
   edited = request.compute(() => Day(form.read(date)))
   database.write(request, director.caller, (state, tx) => {
     latest = state.drafts.read(date, draft => version(draft.number))
@@ -86,6 +94,10 @@ fn discard(director: AssistantDirector, request: Request, date: Date) -> Respons
 data Previewed is Json { draft: Int, revision: Int }
 
 fn publish(director: AssistantDirector, request: Request, date: Date, seen: Previewed) -> Response {
+  claim before drafts.publish(_, _, published_date, number, revision) {
+    published_date == date and number == seen.draft and revision == seen.revision
+  }
+
   database.write(request, director.caller, (state, tx) => {
     is_new_day = not state.days.has(date)
     drafts.publish(edit state, edit tx, date, seen.draft, seen.revision)

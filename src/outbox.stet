@@ -115,12 +115,14 @@ fn add_deliveries(edit state: State, date: Date, day: Day) {
   claim identical(state.days, old state.days)
   claim every email, _ in day.calls { state.deliveries.row((date, email)) is not none }
   claim keeps_mail(old state, state)
+  claim keeps_other_days(old state, state, date)
   claim every key: (Date, Email) {
     forgotten_before(state, key) == forgotten_before(old state, key)
   }
 
   for done, person in day.breakdown.people {
     invariant keeps_mail(old state, state)
+    invariant keeps_other_days(old state, state, date)
     invariant every any_key: (Date, Email) {
       forgotten_before(state, any_key) == forgotten_before(old state, any_key)
     }
@@ -134,6 +136,12 @@ fn add_deliveries(edit state: State, date: Date, day: Day) {
     if not is_known and day.calls.has(person.email) {
       state.deliveries.insert(key, Delivery(person.name))
     }
+  }
+}
+
+spec fn keeps_other_days(before: State, after: State, date: Date) -> Bool {
+  every key: (Date, Email) {
+    if key.0 != date { after.deliveries.row(key) == before.deliveries.row(key) }
   }
 }
 

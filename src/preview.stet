@@ -18,14 +18,63 @@ pub data Preview { date: Date, draft: Int, revision: Int, people: List<Entry> }
 pub Entry is Json { writes_null = true }
 pub Preview is Json
 
+pub spec fn proposed_call(state: State, date: Date, email: Email) -> Call? {
+  state.drafts.row(date)?.day.calls.get(email)
+}
+
+// What the preview says of anyone's mail. `drafts.publish` claims that it comes true.
+pub spec fn mail_to(state: State, date: Date, email: Email) -> Mail {
+  draft = state.drafts.row(date) else return :no
+  latest = state.days.row(date)
+  forecast(
+    state.deliveries.row((date, email)),
+    latest?.letter_to(email),
+    next_revision(latest, draft.day),
+    draft.day.calls.get(email),
+  )
+}
+
 pub fn of_draft(state: State, date: Date) -> Preview {
+  claim succeeds == (state.drafts.row(date) is not none)
+  claim if succeeds {
+    state.drafts.row(date)?.number == result.draft
+      and result.revision == (state.days.row(date)?.revision else 0)
+  }
+
+  claim if succeeds {
+    every entry in result.people {
+      entry.mail == mail_to(state, date, entry.email)
+        and (entry.mail is :maybe) == sheet.is_still_trying(state, date, entry.email)
+        and entry.proposed == shown(proposed_call(state, date, entry.email))
+        and entry.current == shown(state.days.row(date)?.calls.get(entry.email))
+    }
+  }
+
+  // Nobody is left out who has a call in the draft, or who might be mailed.
+  claim if succeeds and state.tracks_only_days() {
+    every email: Email {
+      if proposed_call(state, date, email) is not none or mail_to(state, date, email) is not :no {
+        result.people.any(entry => entry.email == email)
+      }
+    }
+  }
+
   draft = error.found(state.drafts.get(date))
   latest = state.days.get(date)
   next = next_revision(latest, draft.day)
   names = Map.of(draft.day.breakdown.people, person => (person.email, person.name))
 
   var people = List<Entry>()
-  for email in addresses(state, date, latest, draft.day) {
+  emails = addresses(state, date, latest, draft.day)
+  prove if state.tracks_only_days() {
+    every email: Email {
+      if mail_to(state, date, email) is not :no { emails.has(email) }
+    }
+  }
+
+  for done, email in emails {
+    invariant every earlier in emails[..done] { people.any(entry => entry.email == earlier) }
+
     people.push(Entry {
       email,
       name: names.get(email) else state.delivery(date, email).name,
@@ -34,7 +83,8 @@ pub fn of_draft(state: State, date: Date) -> Preview {
       mail: forecast(
         state.deliveries.get((date, email)),
         latest?.letter_to(email),
-        next.map(revision => Letter { revision, call: draft.day.calls.get(email) }),
+        next,
+        draft.day.calls.get(email),
       ),
     })
   }
@@ -44,6 +94,11 @@ pub fn of_draft(state: State, date: Date) -> Preview {
 
 // Returns everyone who has a call in the draft or is on the day's sheet, in order.
 fn addresses(state: State, date: Date, latest: Day?, drafted: Day) -> List<Email> {
+  claim every email, _ in drafted.calls { result.has(email) }
+  claim if latest is some(day) {
+    every line in sheet.all_lines(state, date, day) { result.has(line.email) }
+  }
+
   var emails = Set.of(drafted.calls.keys())
   if latest is some(day) {
     for line in sheet.all_lines(state, date, day) { emails.add(line.email) }
@@ -52,15 +107,15 @@ fn addresses(state: State, date: Date, latest: Day?, drafted: Day) -> List<Email
   emails.keys().sorted()
 }
 
-// Says whether the person would be mailed `next`, which is none if no revision would be made. While
+// Says whether the person would be mailed `proposed` in the revision `next`, if one is made. While
 // a mail is still being tried, that depends on whether it gets through first.
-fn forecast(delivery: Delivery?, current: Letter?, next: Letter?) -> Mail {
+fn forecast(delivery: Delivery?, current: Letter?, next: Revision?, proposed: Call?) -> Mail {
   if current is some(letter) and delivery?.status(letter) is some(:waiting | :sending) {
     return :maybe
   }
 
-  letter = next else return :no
-  is_due = delivery?.is_due(letter) else (letter.call is not none)
+  revision = next else return :no
+  is_due = delivery?.is_due(Letter { revision, call: proposed }) else (proposed is not none)
   if is_due { :yes } else { :no }
 }
 

@@ -46,6 +46,12 @@ spec fn line_in(state: State, date: Date, day: Day, email: Email) -> Line? {
   line_for(day, email, try state.deliveries.row((date, email)))
 }
 
+pub spec fn is_still_trying(state: State, date: Date, email: Email) -> Bool {
+  state.days.row(date) is some(day)
+    and line_in(state, date, day, email) is some(line)
+    and mark(line.status) == "NOT ACCEPTED: still trying"
+}
+
 pub fn all_lines(state: State, date: Date, day: Day) -> List<Line> {
   // Nobody has two lines.
   claim every email: Email { result.count(line => line.email == email) <= 1 }
@@ -98,8 +104,20 @@ pub fn all_lines(state: State, date: Date, day: Day) -> List<Line> {
 }
 
 fn draft_lines(day: Day) -> List<Line> {
+  // There's a line for each call, and none of them is marked as if it had been mailed.
+  claim every email, _ in day.calls { result.any(line => line.email == email) }
+  claim every line in result {
+    line.call is not none
+      and line.call == day.calls.get(line.email)
+      and mark(line.status) == "NOT PUBLISHED"
+  }
+
   var lines = List<Line>()
-  for Person { name, email, .. } in day.breakdown.people {
+  for done, Person { name, email, .. } in day.breakdown.people {
+    invariant every earlier in day.breakdown.people[..done] {
+      if day.calls.has(earlier.email) { lines.any(line => line.email == earlier.email) }
+    }
+
     if day.calls.get(email) is some(call) { lines.push(Line { name, email, call, status: none }) }
   }
 
@@ -108,6 +126,8 @@ fn draft_lines(day: Day) -> List<Line> {
 
 // Returns the lines in order of call time, with those who have been cut at the end.
 fn in_order(take lines: List<Line>) -> List<Line> {
+  claim is_permutation(result, old lines)
+
   lines.sort_by(line => {
     (line.call is none, line.call?.time.at else Moment.epoch(), line.name[..], line.email[..])
   })
@@ -178,6 +198,14 @@ pub fn download(state: State, date: Date) -> Response {
 }
 
 pub fn download_draft(state: State, date: Date) -> Response {
+  claim succeeds == (state.drafts.row(date) is not none)
+  claim before write(written_date, revision, lines) {
+    state.drafts.row(date) is some(latest)
+      and written_date == date
+      and revision == "DRAFT {latest.number}"
+      and lines == draft_lines(latest.day)
+  }
+
   draft = error.found(state.drafts.get(date))
   name = "draft-{draft.number}-call-sheet-{date}.csv"
   sheets.download(name, write(date, "DRAFT {draft.number}", draft_lines(draft.day)))

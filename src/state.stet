@@ -51,6 +51,15 @@ pub spec fn State.tracks_everyone(self) -> Bool {
 
 pub proof fn new_state_tracks_everyone() { claim State {}.tracks_everyone() }
 
+// Nobody has a delivery for a date that has no day, such as one that only has a draft.
+pub spec fn State.tracks_only_days(self) -> Bool {
+  every key: (Date, Email) {
+    if @deliveries.row(key) is not none { @days.row(key.0) is not none }
+  }
+}
+
+pub proof fn new_state_tracks_only_days() { claim State {}.tracks_only_days() }
+
 pub State is saved_state.Stored {
   keeps_members = true
   keeps_jobs = true
@@ -165,6 +174,7 @@ pub State is saved_state.Stored {
     proved require kept_all_tracked
     if not tx.skips_proof {
       proved require if before.tracks_everyone() { after.tracks_everyone() }
+      proved require if before.tracks_only_days() { after.tracks_only_days() }
     }
 
     // Without a job the mail would never go, and one of two jobs could take back the other's mail.
