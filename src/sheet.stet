@@ -206,6 +206,11 @@ pub fn download_draft(state: State, date: Date) -> Response {
       and lines == draft_lines(latest.day)
   }
 
+  claim before sheets.download(_, file) { last write returned written and identical(written, file) }
+  claim if succeeds {
+    last sheets.download returned reply and identical(reply, result)
+  }
+
   draft = error.found(state.drafts.get(date))
   name = "draft-{draft.number}-call-sheet-{date}.csv"
   sheets.download(name, write(date, "DRAFT {draft.number}", draft_lines(draft.day)))
