@@ -2,7 +2,8 @@
 
 An HTTP service for one film production. An assistant director saves each shoot day's breakdown, and
 everyone in it is mailed their own call time, location and scenes. When the breakdown changes, only
-those whose day changed get a correction. The production office downloads the sheet as CSV.
+those whose day changed get a correction. The production office downloads the sheet as CSV. A day can be
+prepared and checked as a draft, which mails nobody until it's published.
 
 ## Running it
 
@@ -36,6 +37,44 @@ Log in, save a night shoot, and download its sheet. Ann's call is at 23:00 on 2 
     }'
     curl 127.0.0.1:8080/days/2027-03-02/sheet.csv -H "Authorization: Bearer $TOKEN"
 
+## An evening's work
+
+Build tomorrow as a draft, and save it as often as you like. Each save takes the next draft number.
+
+    DRAFT=127.0.0.1:8080/days/2027-03-03/draft
+    AUTH="Authorization: Bearer $TOKEN"
+    curl -X PUT $DRAFT -H "$AUTH" --json '{
+      "time_zone": "Europe/Berlin",
+      "people": [{"name": "Ann", "email": "ann@example.com", "makeup_minutes": 90}],
+      "scenes": [
+        {"number": "7", "start": "2027-03-03T09:30", "location": "Pub", "people": ["ann@example.com"]}
+      ]
+    }'
+
+Have the office check its sheet, and then preview who would be mailed what.
+
+    curl $DRAFT/sheet.csv -H "$AUTH"
+    curl $DRAFT/preview -H "$AUTH"
+
+The preview has each person's call now and in the draft:
+
+    {"date":"2027-03-03","draft":1,"revision":0,"people":[
+      {"email":"ann@example.com","name":"Ann","current":null,
+       "proposed":{"time":"2027-03-03T08:00+01:00","location":"Pub","scenes":["7"]},"mail":"yes"}]}
+
+`mail` is `yes` if publishing would mail them, and `no` if it wouldn't. A new revision also mails
+someone whose mail failed or wasn't confirmed, even with the same call. It's `maybe` while the sheet marks them
+`still trying`, since it then depends on whether that mail gets through first.
+
+Publish with the preview's `draft` and `revision`. The mail goes out, and the draft is gone.
+
+    curl $DRAFT/publish -H "$AUTH" --json '{"draft": 1, "revision": 0}'
+
+If that gets 412, someone has saved the draft or revised the day since, so preview it again. Before you
+leave, see that no other draft is forgotten.
+
+    curl 127.0.0.1:8080/drafts -H "$AUTH"
+
 ## Routes
 
 The roles are `office`, `assistant_director` and `admin`, and each includes those before it.
@@ -48,6 +87,13 @@ The roles are `office`, `assistant_director` and `admin`, and each includes thos
 | `GET /days` | office | Lists the dates and their revisions |
 | `GET /days/:date` | office | The latest breakdown, in the form that `PUT` takes, with its `ETag` |
 | `GET /days/:date/sheet.csv` | office | The latest sheet |
+| `PUT /days/:date/draft` | assistant_director | Saves or replaces the date's draft, with the same body and checks as a day. With `If-Match`, gets 412 if the draft has changed since |
+| `POST /days/:date/draft/publish` | assistant_director | Takes the preview's `draft` and `revision`, and gets 412 unless both are the latest. Then does and replies as saving that breakdown would, and removes the draft |
+| `DELETE /days/:date/draft` | assistant_director | Discards the draft |
+| `GET /drafts` | office | Lists the dates that have a draft, and its number |
+| `GET /days/:date/draft` | office | The draft, in the form that `PUT` takes, with its `ETag` |
+| `GET /days/:date/draft/preview` | office | Everyone who has a call in the draft or is on the day's sheet, by address, with both calls and whether they'd be mailed |
+| `GET /days/:date/draft/sheet.csv` | office | The draft's calls as a sheet, marked `DRAFT` and `NOT PUBLISHED` |
 | `POST /login` | anyone | Takes `name` and `password`, and gives a `token` |
 | `POST /logout`, `POST /password` | office | The second takes `old_password` and `new_password` |
 | `GET /accounts` | admin | Lists every account's `name` and `role`, by name, ignoring ASCII case. Removing an admin doesn't remove the accounts that they added, so look here afterwards |
@@ -71,7 +117,9 @@ This has two limits. Revision numbers may be used again, so people should go by 
 not the highest number. And someone who was first called after the backup is unknown to the server,
 so unless step 1 calls them again, tell them yourself.
 
-Look at `GET /accounts` too, since a restore brings back any account that was removed since.
+Look at `GET /accounts` too, since a restore brings back any account that was removed since. And look
+at `GET /drafts`, which may have drafts that were since replaced, discarded or published. Draft numbers
+may be used again too, so don't publish from a preview that's older than the restore.
 
 ## What's proved, and what's tested
 
@@ -112,6 +160,22 @@ the time zone data. What they say of earlier mail doesn't hold across a restore 
 - Only tested: that the route makes such a revision, with the same breakdown, and what people then
   get. The tests restore older copies of the server's files, between random saves and relay faults.
 
+**Drafts** (src/drafts.stet, src/preview.stet, src/state.stet)
+- Proved: saving or discarding a draft changes no day, and no record of anyone's mail. Those are all
+  that the day's sheet and the mail are written from.
+- Proved for every route and job: a draft is only saved under its date's next number. A draft and its
+  day only change together when the day gets the draft's breakdown and calls, and the draft is removed.
+- Proved: a publish only succeeds with the latest draft number and revision. The day then has the
+  draft's breakdown, and the draft is gone.
+- Proved: the preview leaves out nobody who has a call in the draft or would be mailed, and says
+  `maybe` for just those whom the sheet marks `still trying`. If nothing happens between it and the
+  publish, each `yes` is then due a mail with their call from the draft, and no `no` is due one.
+- Proved: a draft's sheet has a row for each of its calls and for nobody else, marked `NOT PUBLISHED`.
+- Only tested: that the preview still holds when mail goes out between it and the publish, its names,
+  order and text, and that it lists nobody else. Also If-Match, the list of drafts, that a publish with
+  the right numbers succeeds and replies as a save does, and that it's all or nothing in a crash, a
+  race or a refusal.
+
 **Nobody is mailed twice** (src/delivery.stet, src/state.stet, src/mailer.stet)
 - Proved: the SMTP client is only told to complete a mail once that mail is saved as in flight, which
   takes a later revision than any that the person's record says they may have been mailed.
@@ -131,19 +195,19 @@ the time zone data. What they say of earlier mail doesn't hold across a restore 
   the one that they're known to have been mailed last.
 - Only tested: the other cells' text, the order of the rows, and how the CSV is quoted.
 
-**Access and limits** (src/state.stet, src/day_routes.stet, src/accounts.stet)
-- Proved for every route and job: only an assistant director or the admin changes a day, its revisions
-  count up by one, and everyone who is called has a record of their mail.
-- Proved: each route in src/day_routes.stet needs an account. Each in src/accounts.stet needs a
-  staff account, apart from logging in or out and changing your own password.
+**Access and limits** (src/state.stet, src/day_routes.stet, src/draft_routes.stet, src/accounts.stet)
+- Proved for every route and job: only an assistant director or the admin changes a day or a draft, a
+  day's revisions count up by one, and everyone who is called has a record of their mail.
+- Proved: each route in src/day_routes.stet and src/draft_routes.stet needs an account. Each in
+  src/accounts.stet needs a staff account, apart from logging in or out and changing your own password.
 - Proved: the list of accounts has every one that server/members gives it, with its role.
 - Checked at run time, on every change: the limit of 5,000 recipients. The proved rules in
   `State.rules` are checked then too.
 - Only tested: signing in, that only admins count as staff, that the list is in order and has just
   those who can sign in, that any account can be removed, and that a stranger can't tell that a day
-  exists.
+  or a draft exists.
 
 The scripts in test/ run the built program against a real SMTP conversation, and need Python and
-OpenSSL. They try the largest day, and `SMTP_LOGIN` with a relay that takes it, refuses it or offers
-no TLS. Those in slow/ are run by hand. They check that mail goes out once a login is put right, and
-through a relay that's slow at every step.
+OpenSSL. They try the largest day and the largest draft, and `SMTP_LOGIN` with a relay that takes it,
+refuses it or offers no TLS. Those in slow/ are run by hand. They check that mail goes out once a login
+is put right, and through a relay that's slow at every step.
