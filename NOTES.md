@@ -2,7 +2,11 @@
 
 ## Open questions about the spec
 
-None.
+- Should someone get a correction when only their makeup, wardrobe or on-set time changes? That happens
+  if minutes move between makeup and wardrobe, or if their first scene moves and their lead times make
+  up for it. SPEC.md and rule 2 only correct a call time, location or scene list, so today they get
+  none, and the preview says `no`. The sheet then has their new times and still says `accepted`, while
+  their last mail has the old ones.
 
 ## What must always hold
 
@@ -23,6 +27,9 @@ None.
 13. I publish exactly what I previewed, or nothing, even in a crash. Everyone marked `yes` is then due
     a mail with the call shown. Nobody marked `no`, or left out, is mailed because of it.
 14. No draft number is used twice for a date.
+15. My makeup, wardrobe and on-set times leave me exactly the minutes that were entered for each. Each
+    is shown as the clocks on set are at that moment.
+16. The times in a mail or on a sheet are those of the revision or draft that it names.
 
 ## Other rules
 
@@ -38,6 +45,8 @@ None.
 - A start that the clocks skip is refused. One that they show twice needs its offset, as in `+01:00`.
 - Lead times are elapsed minutes, from 0 to 1,440 each, and are 0 if they're left out.
 - A call time also differs if it's the same instant but the day's new time zone shows it differently.
+- If newer time zone data disagrees with a saved call or its first scene's start, those keep the
+  offsets that they were saved with, and the wardrobe time is shown with the call's.
 - A person is known by their email address, in lower case and ASCII. Two people can't share one.
 - Changing someone's address sends their call to the new one, and "no longer called" to the old one.
 - Someone who was mailed a call and is then in no scene is told so. They stay on the sheet, as
