@@ -4,7 +4,7 @@ import zone { Zone }
 import ./breakdown { Breakdown, Email, Person }
 import ./local_time { LocalTime }
 
-// All that a person is told about their day, so any difference here calls for a correction.
+// Any difference here calls for a correction, which is why a person's `Times` are kept apart.
 // `location` is where they report, and `scenes` has their scenes' numbers in shooting order.
 pub data Call { time: LocalTime, location: Text, scenes: List<Text> }
 

@@ -2,6 +2,7 @@
 import server/store
 import ./breakdown { Breakdown, Email }
 import ./call { Call }
+import ./times { Times }
 
 pub type Revision = Int where it >= 1
 
@@ -40,6 +41,16 @@ pub fn Day.as_revision(take self, revision: Revision, now: Moment) -> Day {
   claim identical(result.breakdown, @breakdown) and identical(result.calls, @calls)
 
   Day { ..self, revision, revised_at: now }
+}
+
+// Returns none if the person has no call.
+pub fn Day.times_of(self, email: Email) -> Times? {
+  given = try @calls.get(email)
+  person = @breakdown.people.first_where(it => it.email == email)
+    else panic("a call is for one of the day's people")
+  first = @breakdown.scenes.first_where(scene => scene.people.has(email))
+    else panic("whoever has a call is in a scene")
+  Times(person, given.time, first.start, @breakdown.zone())
 }
 
 // Returns the revision that saving `edited` would make. The same breakdown again makes none.

@@ -12,6 +12,9 @@ pub fn LocalTime.in_zone(local: Zone, at: Moment) -> LocalTime {
   LocalTime { at, utc_offset: local.offset_at(at).seconds }
 }
 
+// Returns whether the zone's clocks show this instant with this offset.
+pub fn LocalTime.is_in(self, local: Zone) -> Bool { @utc_offset == local.offset_at(@at).seconds }
+
 pub type Misread = malformed | skipped | ambiguous | wrong_offset
 
 // Reads a time such as 2027-03-02T21:30. It may end in its offset from UTC, and has to if the
