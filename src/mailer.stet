@@ -13,6 +13,7 @@ import ./delivery { Delivery, Mailed }
 import ./message
 import ./outbox { Outbox, Recipient }
 import ./state { State, database }
+import ./times { Times }
 
 pub type Mailer { relay: mail.Relay, sender: smtp.Mailbox }
 
@@ -49,20 +50,20 @@ fn Mailer.attempt(self, job: jobs.Job<Recipient>) -> Outcome {
   // A try offers the relay one mail at most, which is the one that's due to the job's recipient.
   claim mail.try_send_smtp_if.calls.size <= 1
   claim before mail.try_send_smtp_if(_, _, offered) {
-    last look_up(job.value) returned (found, due)
+    last look_up(job.value) returned (found, due, due_times)
       and found.is_due(due)
-      and is_mail_of(offered, job.value, found, due)
+      and is_mail_of(offered, job.value, found, due, due_times)
   }
 
   // What's saved as in flight is the letter that the mail was written from.
   claim before hand_over(recipient, handed) {
-    recipient == job.value and last look_up(job.value) returned (_, due) and handed == due
+    recipient == job.value and last look_up(job.value) returned (_, due, _) and handed == due
   }
 
   // A mail that's due is always offered.
   claim if succeeds {
     mail.try_send_smtp_if called
-      or last look_up(job.value) returned (found, due) and not found.is_due(due)
+      or last look_up(job.value) returned (found, due, _) and not found.is_due(due)
   }
 
   // A revision is only freed, here or by `record`, once the relay has declined its mail.
@@ -71,7 +72,7 @@ fn Mailer.attempt(self, job: jobs.Job<Recipient>) -> Outcome {
 
   // The outcome is the relay's answer, and no other revision is given up on.
   claim if succeeds and result is :failed(revision) {
-    last look_up(job.value) returned (_, due) and revision == due.revision
+    last look_up(job.value) returned (_, due, _) and revision == due.revision
   }
 
   claim if succeeds {
@@ -79,13 +80,13 @@ fn Mailer.attempt(self, job: jobs.Job<Recipient>) -> Outcome {
   }
 
   to = job.value
-  (delivery, letter) = look_up(to)
+  (delivery, letter, times) = look_up(to)
 
   // An earlier try was cut off, as by a crash, when the relay may have had the whole mail.
   if delivery.in_flight is not none { return :unknown }
   if not delivery.is_due(letter) { return :not_due }
 
-  email = @write(to, delivery, letter)
+  email = @write(to, delivery, letter, times)
   verdict = mail.try_send_smtp_if(@relay, "", email, confirm: () => {
     claim if succeeds and result { hand_over returned true }
 
@@ -109,13 +110,19 @@ spec fn was_declined() -> Bool {
   last mail.try_send_smtp_if returned :retry(_) | :busy(_) | :give_up(_, _)
 }
 
-spec fn is_mail_of(email: smtp.Mail, to: Recipient, delivery: Delivery, letter: Letter) -> Bool {
+spec fn is_mail_of(
+  email: smtp.Mail,
+  to: Recipient,
+  delivery: Delivery,
+  letter: Letter,
+  times: Times?,
+) -> Bool {
   email.to is [only]
     and only.address.as_str() == to.email
     and email.cc.is_empty()
     and email.bcc.is_empty()
-    and email.subject == message.compose(to.date, delivery, letter).subject
-    and email.text == message.compose(to.date, delivery, letter).text
+    and email.subject == message.compose(to.date, delivery, letter, times).subject
+    and email.text == message.compose(to.date, delivery, letter, times).text
 }
 
 // A job that's still waiting takes on each later revision's mail, which gets the full time too.
@@ -125,19 +132,28 @@ fn has_waited_too_long(job: jobs.Job<Recipient>) -> Bool {
   Clock.now() - max(job.added_at, revised_at) >= patience
 }
 
-fn look_up(to: Recipient) -> (Delivery, Letter) {
+// These are read from one state, so the times are those of the letter's revision.
+fn look_up(to: Recipient) -> (Delivery, Letter, Times?) {
   claim any saved_state.Database<State>.state(_) returned saved {
     saved.deliveries.row((to.date, to.email)) == result.0
       and saved.days.row(to.date)?.letter_to(to.email) == result.1
   }
 
   state = database.state()
-  (state.delivery(to.date, to.email), state.latest_letter(to.date, to.email))
+  times =
+    state.days.read(to.date, day => day.times_of(to.email)) else panic("a day is never removed")
+  (state.delivery(to.date, to.email), state.latest_letter(to.date, to.email), times)
 }
 
-fn Mailer.write(self, to: Recipient, delivery: Delivery, letter: Letter) -> smtp.Mail {
+fn Mailer.write(
+  self,
+  to: Recipient,
+  delivery: Delivery,
+  letter: Letter,
+  times: Times?,
+) -> smtp.Mail {
   address = smtp.Address.parse(to.email) else panic("an address is checked as it comes in")
-  message.Message { subject, text } = message.compose(to.date, delivery, letter)
+  message.Message { subject, text } = message.compose(to.date, delivery, letter, times)
   smtp.Mail { sender: @sender, to: [smtp.Mailbox { name: delivery.name, address }], subject, text }
 }
 

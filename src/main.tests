@@ -16,7 +16,8 @@ data PlannedScene { number: Half, half_hours_later: Half, is_indoors: Bool, need
 type Plan = List<PlannedScene> where it.size <= 3
 type Plans = List<Plan> where it.size <= 4
 
-const cast: List<(Text, Int)> = [("ann", 90), ("bo", 15), ("cy", 0)]
+// Each has their makeup and wardrobe minutes.
+const cast: List<(Text, (Int, Int))> = [("ann", (60, 30)), ("bo", (0, 15)), ("cy", (0, 0))]
 
 // A scene of a night shoot. `start` is in minutes from the midnight before it.
 data NightScene { number: Text, start: Int, location: Text, people: List<Text> }
@@ -47,14 +48,22 @@ fn clock(minutes: Int) -> Text {
   "{(minutes / 60 % 24).zero_pad(2)}:{(minutes % 60).zero_pad(2)}"
 }
 
+fn time_line(label: Str, minutes: Int) -> Text {
+  date = if minutes < 24 * 60 { "Tuesday 2" } else { "Wednesday 3" }
+  "{label}: {date} March 2027, {clock(minutes)} (UTC+01:00)\n"
+}
+
 // The spec's rule in plain minutes. It returns the lines that a person's mail has to have.
-fn expected_lines(night: [NightScene], name: Str, lead: Int) -> List<Text> {
+fn expected_lines(night: [NightScene], name: Str, lead: (Int, Int)) -> List<Text> {
+  (makeup, wardrobe) = lead
   theirs = night.filter(it => it.people.has(name))
   first = theirs.first() else return ["no longer called"]
-  minutes = first.start - lead
-  date = if minutes < 24 * 60 { "Tuesday 2" } else { "Wednesday 3" }
-  [
-    "Call time: {date} March 2027, {clock(minutes)} ",
+  call = first.start - makeup - wardrobe
+  var lines: List<Text> = [time_line("Call time", call)]
+  if makeup != 0 { lines.push(time_line("Makeup", call)) }
+  if wardrobe != 0 { lines.push(time_line("Wardrobe", first.start - wardrobe)) }
+  lines + [
+    time_line("On set", first.start),
     "Location: {first.location}\n",
     "Scenes: {theirs.map(it => it.number).join(", ")}\n",
   ]
@@ -81,7 +90,7 @@ test "each revision of a night shoot mails exactly those whose day changed" (pla
         if last_mailed.get(name) == lines { continue }
         affected.push(name)
         mail = last_as_reply(since.outgoing_calls("MAIL {name}@example.com"))
-        expect lines.all(line => mail.body.contains(line))
+        expect mail.body.contains(lines.join(""))
         last_mailed[name] = lines
       }
 

@@ -3,21 +3,23 @@ import time { Date }
 import zone
 import ./day { Letter }
 import ./delivery { Delivery }
+import ./local_time { LocalTime }
+import ./times { Times }
 
 pub data Message { subject: Text, text: Text }
 
 // The call's own date is always spelled out, since on a night shoot it may not be the shoot's.
-pub fn compose(date: Date, to: Delivery, letter: Letter) -> Message {
+pub fn compose(date: Date, to: Delivery, letter: Letter, times: Times?) -> Message {
   shoot = zone.format("%a %-d %b %Y", date.start_of_day())
   prefix = if to.is_corrected_by(letter) { "CORRECTION: " } else { "" }
   (headline, details) = match letter.call {
     some(call) => (
       "call at {call.time.format("%H:%M on %a %-d %b")}",
-      """
-        Call time: {call.time.format("%A %-d %B %Y, %H:%M (UTC%:z)")}
-        Location: {call.location}
-        Scenes: {call.scenes.join(", ")}
-        """,
+      time_line("Call time", call.time)
+        + time_line("Makeup", times?.makeup)
+        + time_line("Wardrobe", times?.wardrobe)
+        + time_line("On set", times?.on_set)
+        + "Location: {call.location}\nScenes: {call.scenes.join(", ")}",
     )
     // This is also what an old address gets when a person's address is changed.
     none => (
@@ -41,4 +43,10 @@ pub fn compose(date: Date, to: Delivery, letter: Letter) -> Message {
 
       """,
   }
+}
+
+// There's no line for a time that the person doesn't have.
+fn time_line(label: Str, when: LocalTime?) -> Text {
+  shown = when?.format("%A %-d %B %Y, %H:%M (UTC%:z)") else return ""
+  "{label}: {shown}\n"
 }

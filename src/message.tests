@@ -1,12 +1,20 @@
 import tzdata
 import ./call { Call }
-import ./local_time { LocalTime }
 
 const date = Date { year: 2027, month: 3, day: 2 }
 
+fn in_berlin(time: Str) -> LocalTime {
+  LocalTime.parse(tzdata.load("Europe/Berlin") else panic("that's a zone"), time)
+}
+
 fn call_at(time: Str) -> Call {
-  berlin = tzdata.load("Europe/Berlin") else panic("that's a zone")
-  Call { time: LocalTime.parse(berlin, time), location: "Docks", scenes: ["12A", "7"] }
+  Call { time: in_berlin(time), location: "Docks", scenes: ["12A", "7"] }
+}
+
+// Returns the mail for someone who goes straight to the set.
+fn mail_of(to: Delivery, letter: Letter) -> Message {
+  times = letter.call.map(call => Times { makeup: none, wardrobe: none, on_set: call.time })
+  compose(date, to, letter, times)
 }
 
 fn told(take call: Call, is_confirmed: Bool) -> Delivery {
@@ -16,14 +24,23 @@ fn told(take call: Call, is_confirmed: Bool) -> Delivery {
   delivery
 }
 
-test "a first mail has the call's own date, its location and the scenes" {
-  message =
-    compose(date, Delivery("Ann"), Letter { revision: 1, call: call_at("2027-03-03T00:15") })
+test "a first mail has the call's own date, the times, its location and the scenes" {
+  call = call_at("2027-03-03T00:15")
+  times = Times {
+    makeup: call.time,
+    wardrobe: in_berlin("2027-03-03T01:15"),
+    on_set: in_berlin("2027-03-03T01:45"),
+  }
+
+  message = compose(date, Delivery("Ann"), Letter { revision: 1, call }, times)
   expect message.subject == "Shoot of Tue 2 Mar 2027, revision 1: call at 00:15 on Wed 3 Mar"
   expect message.text == """
     Ann,
 
     Call time: Wednesday 3 March 2027, 00:15 (UTC+01:00)
+    Makeup: Wednesday 3 March 2027, 00:15 (UTC+01:00)
+    Wardrobe: Wednesday 3 March 2027, 01:15 (UTC+01:00)
+    On set: Wednesday 3 March 2027, 01:45 (UTC+01:00)
     Location: Docks
     Scenes: 12A, 7
 
@@ -36,14 +53,14 @@ test "a first mail has the call's own date, its location and the scenes" {
 test "a different call is a correction, and one that's sent again isn't" {
   call = call_at("2027-03-02T06:30")
   ann = told(call, is_confirmed: false)
-  expect compose(date, ann, Letter { revision: 2, call: call_at("2027-03-02T07:00") }).subject
+  expect mail_of(ann, Letter { revision: 2, call: call_at("2027-03-02T07:00") }).subject
     == "CORRECTION: Shoot of Tue 2 Mar 2027, revision 2: call at 07:00 on Tue 2 Mar"
-  expect compose(date, ann, Letter { revision: 2, call }).subject.starts_with("Shoot of")
+  expect mail_of(ann, Letter { revision: 2, call }).subject.starts_with("Shoot of")
 }
 
 test "someone who is cut is told so" {
   ann = told(call_at("2027-03-02T06:30"), is_confirmed: true)
-  message = compose(date, ann, Letter { revision: 2, call: none })
+  message = mail_of(ann, Letter { revision: 2, call: none })
   expect message.subject == "CORRECTION: Shoot of Tue 2 Mar 2027, revision 2: no call"
   expect message.text.contains("You're no longer called for this day.")
 }
@@ -58,7 +75,7 @@ test "a mail that changes what the person has read always says CORRECTION" (turn
   var ann = Delivery("Ann"), inbox = List<Call?>(), may_have_read = List<Call?>()
   for i, Turn { hour, fate } in turns {
     letter = Letter { revision: i + 1, call: hour.map(it => call_at("2027-03-02T0{it}:00")) }
-    is_correction = compose(date, ann, letter).subject.starts_with("CORRECTION: ")
+    is_correction = mail_of(ann, letter).subject.starts_with("CORRECTION: ")
     if not ann.hand_over(letter) { continue }
 
     if inbox.last() is some(known) and known != letter.call { expect is_correction }
