@@ -9,6 +9,7 @@ import ./call { Call }
 import ./day { Day }
 import ./delivery { Delivery, Status }
 import ./state { State }
+import ./times { Times }
 
 // A draft's lines have no status.
 pub data Line { name: Text, email: Email, call: Call?, status: Status? }
@@ -39,7 +40,7 @@ table mark(status: Status?) -> Str {
 
 const header: List<Text> = [
   "Shoot date", "Revision", "Name", "Email", "Call date", "Call time", "Zone", "Location", "Scenes",
-  "Mail",
+  "Mail", "Makeup", "Wardrobe", "On set",
 ]
 
 spec fn line_in(state: State, date: Date, day: Day, email: Email) -> Line? {
@@ -135,7 +136,7 @@ fn in_order(take lines: List<Line>) -> List<Line> {
   lines
 }
 
-fn cells(date: Date, revision: Str, line: Line) -> List<Text> {
+fn cells(date: Date, revision: Str, line: Line, times: Times?) -> List<Text> {
   claim result.size == header.size
   claim result[1] == revision and result[3] == line.email and result[9] == mark(line.status)
   claim if line.call is some(call) {
@@ -147,7 +148,7 @@ fn cells(date: Date, revision: Str, line: Line) -> List<Text> {
   }
 
   person: List<Text> = ["{date}", revision, line.name, line.email]
-  person + call_cells(line.call) + [mark(line.status)]
+  person + call_cells(line.call) + [mark(line.status)] + time_cells(times)
 }
 
 fn call_cells(call: Call?) -> List<Text> {
@@ -155,7 +156,11 @@ fn call_cells(call: Call?) -> List<Text> {
   ["{when.date()}", when.format("%R"), when.format("UTC%:z"), location, scenes.join(", ")]
 }
 
-fn write(date: Date, revision: Str, lines: [Line]) -> csv.Writer {
+fn time_cells(times: Times?) -> List<Text> {
+  [times?.makeup, times?.wardrobe, times?.on_set].map(when => when?.iso() else "")
+}
+
+fn write(date: Date, revision: Str, day: Day, lines: [Line]) -> csv.Writer {
   // The header comes first, and then a row for each line.
   claim csv.Writer.write_row.calls.size == 1 + lines.size
   claim before csv.Writer.write_row(_, row) {
@@ -163,7 +168,8 @@ fn write(date: Date, revision: Str, lines: [Line]) -> csv.Writer {
     if done == 0 {
       row == header
     } else {
-      done <= lines.size and row == cells(date, revision, lines[done - 1])
+      done <= lines.size
+        and row == cells(date, revision, lines[done - 1], day.times_of(lines[done - 1].email))
     }
   }
 
@@ -173,17 +179,21 @@ fn write(date: Date, revision: Str, lines: [Line]) -> csv.Writer {
     header.map(name => if name is "Name" | "Location" | "Scenes" { :words } else { :general }),
   )
   sheet.write_row(header)
-  for line in lines { sheet.write_row(cells(date, revision, line)) }
+  for line in lines {
+    sheet.write_row(cells(date, revision, line, day.times_of(line.email)))
+  }
+
   sheet
 }
 
 pub fn download(state: State, date: Date) -> Response {
   // Every day can be downloaded, and the file has all the lines of its latest revision.
   claim succeeds == (state.days.row(date) is not none)
-  claim before write(written_date, revision, lines) {
+  claim before write(written_date, revision, written_day, lines) {
     state.days.row(date) is some(latest)
       and written_date == date
       and revision == "{latest.revision}"
+      and identical(written_day, latest)
       and lines == all_lines(state, date, latest)
   }
 
@@ -194,15 +204,16 @@ pub fn download(state: State, date: Date) -> Response {
 
   day = error.found(state.days.get(date))
   name = "call-sheet-{date}-revision-{day.revision}.csv"
-  sheets.download(name, write(date, "{day.revision}", all_lines(state, date, day)))
+  sheets.download(name, write(date, "{day.revision}", day, all_lines(state, date, day)))
 }
 
 pub fn download_draft(state: State, date: Date) -> Response {
   claim succeeds == (state.drafts.row(date) is not none)
-  claim before write(written_date, revision, lines) {
+  claim before write(written_date, revision, written_day, lines) {
     state.drafts.row(date) is some(latest)
       and written_date == date
       and revision == "DRAFT {latest.number}"
+      and identical(written_day, latest.day)
       and lines == draft_lines(latest.day)
   }
 
@@ -213,5 +224,5 @@ pub fn download_draft(state: State, date: Date) -> Response {
 
   draft = error.found(state.drafts.get(date))
   name = "draft-{draft.number}-call-sheet-{date}.csv"
-  sheets.download(name, write(date, "DRAFT {draft.number}", draft_lines(draft.day)))
+  sheets.download(name, write(date, "DRAFT {draft.number}", draft.day, draft_lines(draft.day)))
 }

@@ -21,10 +21,14 @@ test "the office downloads the latest revision of a night shoot" {
     download = office.get(sheet_path)
     expect download.header("content-disposition").contains("call-sheet-2027-03-02-revision-2.csv")
     expect csv.rows(download.body, ',').map(row => row.join("|")) == [
-      "Shoot date|Revision|Name|Email|Call date|Call time|Zone|Location|Scenes|Mail",
-      "2027-03-02|2|Ann|ann@example.com|2027-03-02|23:00|UTC+01:00|'=Docks|'3-4|accepted",
-      "2027-03-02|2|Cy|cy@example.com|2027-03-03|00:30|UTC+01:00|'=Docks|'3-4, 5|accepted",
-      "2027-03-02|2|Bo|bo@example.com|2027-03-03|01:45|UTC+01:00|Pub, upstairs|5|accepted",
+      "Shoot date|Revision|Name|Email|Call date|Call time|Zone|Location|Scenes|Mail"
+        + "|Makeup|Wardrobe|On set",
+      "2027-03-02|2|Ann|ann@example.com|2027-03-02|23:00|UTC+01:00|'=Docks|'3-4|accepted"
+        + "|2027-03-02T23:00+01:00|2027-03-03T00:00+01:00|2027-03-03T00:30+01:00",
+      "2027-03-02|2|Cy|cy@example.com|2027-03-03|00:30|UTC+01:00|'=Docks|'3-4, 5|accepted"
+        + "|||2027-03-03T00:30+01:00",
+      "2027-03-02|2|Bo|bo@example.com|2027-03-03|01:45|UTC+01:00|Pub, upstairs|5|accepted"
+        + "||2027-03-03T01:45+01:00|2027-03-03T02:00+01:00",
     ]
   })
 }
@@ -64,9 +68,12 @@ test "a draft's sheet has a row for each of its calls, and leaves the day's shee
     download = office.get("{draft_path}/sheet.csv")
     expect download.header("content-disposition").contains(`"draft-2-call-sheet-2027-03-02.csv"`)
     expect csv.rows(download.body, ',').map(row => row.join("|")) == [
-      "Shoot date|Revision|Name|Email|Call date|Call time|Zone|Location|Scenes|Mail",
-      "2027-03-02|DRAFT 2|Ann|ann@example.com|2027-03-02|23:00|UTC+01:00|'=Docks|'3-4|NOT PUBLISHED",
-      "2027-03-02|DRAFT 2|Cy|cy@example.com|2027-03-03|00:30|UTC+01:00|'=Docks|'3-4|NOT PUBLISHED",
+      "Shoot date|Revision|Name|Email|Call date|Call time|Zone|Location|Scenes|Mail"
+        + "|Makeup|Wardrobe|On set",
+      "2027-03-02|DRAFT 2|Ann|ann@example.com|2027-03-02|23:00|UTC+01:00|'=Docks|'3-4|NOT PUBLISHED"
+        + "|2027-03-02T23:00+01:00|2027-03-03T00:00+01:00|2027-03-03T00:30+01:00",
+      "2027-03-02|DRAFT 2|Cy|cy@example.com|2027-03-03|00:30|UTC+01:00|'=Docks|'3-4|NOT PUBLISHED"
+        + "|||2027-03-03T00:30+01:00",
     ]
     expect office.get(sheet_path).body == days_sheet
   })
