@@ -1,0 +1,157 @@
+// The times for makeup, wardrobe and the set, as the mail and the sheets give them.
+import csv
+import server/scenarios {
+  Behavior, Checkpoint, TestClient, checkpoint, last_as_reply, set_peer, set_peer_behavior, wait,
+}
+import ./scenes {
+  assistant_director, breakdown, day_path, draft_path, mailed, publish_draft, scene, sheet_path,
+  with_server,
+}
+
+with scenarios
+
+// Each part goes on from the one before it.
+test "everyone is given their times, through corrections, drafts, midnight and clock changes" {
+  with_server(() => {
+    dee = assistant_director("dee")
+    mail_has_the_times_that_each_has(dee)
+    sheet_has_them_last(dee)
+    no_call_has_none(dee)
+    draft_has_its_own(dee)
+    each_is_on_its_own_date(dee)
+    each_has_its_own_offset(dee)
+  })
+}
+
+// Ann has 60 minutes of makeup and 30 of wardrobe, Bo neither, Cy 20 of wardrobe and Di 45 of
+// makeup.
+fn day_with(scenes: [Text]) -> Text {
+  breakdown(scenes)
+    .replace(`,"wardrobe_minutes":15`, "")
+    .replace(
+      `"cy@example.com"}`,
+      `"cy@example.com","wardrobe_minutes":20},`
+        + `{"name":"Di","email":"di@example.com","makeup_minutes":45}`,
+    )
+}
+
+fn pub_then_docks(start: Str, in_pub: Str) -> Text {
+  day_with([
+    scene("7", "2027-03-02T{start}", "Pub", in_pub),
+    scene("8", "2027-03-02T14:00", "Docks", "ann"),
+  ])
+}
+
+// Returns the lines of the person's latest mail, between the greeting and the revision.
+fn details(since: Checkpoint, name: Str) -> List<Text> {
+  mail = last_as_reply(since.outgoing_calls("MAIL {name}@example.com"))
+  mail.body.split_text("\n\n")[1].lines().map(line => copy line)
+}
+
+fn tuesday(label: Str, time: Str) -> Text { "{label}: Tuesday 2 March 2027, {time} (UTC+01:00)" }
+
+// Returns each row of the sheet as its name and its last three cells.
+fn last_cells(client: TestClient, path: Str) -> List<Text> {
+  csv.rows(client.get("{path}/sheet.csv").body, ',')[1..]
+    .map(row => "{row[2]}: {row[10..].join("|")}")
+}
+
+fn mail_has_the_times_that_each_has(dee: TestClient) {
+  since = checkpoint()
+  _ = dee.put(day_path, pub_then_docks("09:30", "ann bo cy di"))
+  expect mailed(since) == ["ann", "bo", "cy", "di"]
+  expect details(since, "ann") == [
+    "Call time: Tuesday 2 March 2027, 08:00 (UTC+01:00)",
+    "Makeup: Tuesday 2 March 2027, 08:00 (UTC+01:00)",
+    "Wardrobe: Tuesday 2 March 2027, 09:00 (UTC+01:00)",
+    "On set: Tuesday 2 March 2027, 09:30 (UTC+01:00)",
+    "Location: Pub",
+    "Scenes: 7, 8",
+  ]
+
+  rest: List<Text> = [tuesday("On set", "09:30"), "Location: Pub", "Scenes: 7"]
+  expect details(since, "bo") == [tuesday("Call time", "09:30")] + rest
+  expect details(since, "cy")
+    == [tuesday("Call time", "09:10"), tuesday("Wardrobe", "09:10")] + rest
+  expect details(since, "di") == [tuesday("Call time", "08:45"), tuesday("Makeup", "08:45")] + rest
+}
+
+fn sheet_has_them_last(dee: TestClient) {
+  expect dee.get(sheet_path).body.lines()[0].ends_with("Scenes,Mail,Makeup,Wardrobe,On set")
+  expect last_cells(dee, day_path) == [
+    "Ann: 2027-03-02T08:00+01:00|2027-03-02T09:00+01:00|2027-03-02T09:30+01:00",
+    "Di: 2027-03-02T08:45+01:00||2027-03-02T09:30+01:00",
+    "Cy: |2027-03-02T09:10+01:00|2027-03-02T09:30+01:00",
+    "Bo: ||2027-03-02T09:30+01:00",
+  ]
+}
+
+fn no_call_has_none(dee: TestClient) {
+  set_peer_behavior("smtp", Behavior { response: :status(451), path: "di@example.com" })
+  since = checkpoint()
+  _ = dee.put(day_path, pub_then_docks("10:00", "ann bo cy"))
+  expect mailed(since) == ["ann", "bo", "cy"]
+  expect details(since, "ann")[1..4]
+    == [tuesday("Makeup", "08:30"), tuesday("Wardrobe", "09:30"), tuesday("On set", "10:00")]
+  expect csv.rows(dee.get(sheet_path).body, ',')[4][2..].join("|")
+    == "Di|di@example.com||no call||||NOT ACCEPTED: still trying|||"
+
+  set_peer("smtp", :ok)
+  wait(2m)
+  expect details(since, "di") == [
+    "You're no longer called for this day.",
+    "If this revision gives you a call at another email address, that call stands.",
+  ]
+}
+
+fn draft_has_its_own(dee: TestClient) {
+  since = checkpoint()
+  _ = dee.put(draft_path, pub_then_docks("10:00", "bo cy"))
+  expect last_cells(dee, draft_path)
+    .has("Ann: 2027-03-02T12:30+01:00|2027-03-02T13:30+01:00|2027-03-02T14:00+01:00")
+  expect last_cells(dee, day_path)
+    .has("Ann: 2027-03-02T08:30+01:00|2027-03-02T09:30+01:00|2027-03-02T10:00+01:00")
+
+  expect publish_draft(dee, draft: 1, revision: 2).status() == 200
+  expect mailed(since) == ["ann"]
+  expect details(since, "ann")[1..5] == [
+    tuesday("Makeup", "12:30"),
+    tuesday("Wardrobe", "13:30"),
+    tuesday("On set", "14:00"),
+    "Location: Docks",
+  ]
+}
+
+// Saves a day with one scene, for Ann, and returns the three lines of her mail.
+fn mailed_to_ann(dee: TestClient, date: Str, start: Str) -> List<Text> {
+  since = checkpoint()
+  _ = dee.put("/days/{date}", day_with([scene("1", start, "Pub", "ann")]))
+  expect mailed(since) == ["ann"]
+  copy details(since, "ann")[1..4]
+}
+
+fn each_is_on_its_own_date(dee: TestClient) {
+  expect mailed_to_ann(dee, "2027-03-03", "2027-03-04T00:15") == [
+    "Makeup: Wednesday 3 March 2027, 22:45 (UTC+01:00)",
+    "Wardrobe: Wednesday 3 March 2027, 23:45 (UTC+01:00)",
+    "On set: Thursday 4 March 2027, 00:15 (UTC+01:00)",
+  ]
+}
+
+fn each_has_its_own_offset(dee: TestClient) {
+  expect mailed_to_ann(dee, "2027-03-27", "2027-03-28T03:15") == [
+    "Makeup: Sunday 28 March 2027, 00:45 (UTC+01:00)",
+    "Wardrobe: Sunday 28 March 2027, 01:45 (UTC+01:00)",
+    "On set: Sunday 28 March 2027, 03:15 (UTC+02:00)",
+  ]
+  expect last_cells(dee, "/days/2027-03-27")
+    == ["Ann: 2027-03-28T00:45+01:00|2027-03-28T01:45+01:00|2027-03-28T03:15+02:00"]
+
+  expect mailed_to_ann(dee, "2027-10-30", "2027-10-31T02:15+01:00") == [
+    "Makeup: Sunday 31 October 2027, 01:45 (UTC+02:00)",
+    "Wardrobe: Sunday 31 October 2027, 02:45 (UTC+02:00)",
+    "On set: Sunday 31 October 2027, 02:15 (UTC+01:00)",
+  ]
+  expect last_cells(dee, "/days/2027-10-30")
+    == ["Ann: 2027-10-31T01:45+02:00|2027-10-31T02:45+02:00|2027-10-31T02:15+01:00"]
+}
