@@ -1,11 +1,13 @@
 // The times for makeup, wardrobe and the set, as the mail and the sheets give them.
 import csv
+import tasks
 import server/scenarios {
-  Behavior, Checkpoint, TestClient, checkpoint, last_as_reply, set_peer, set_peer_behavior, wait,
+  Behavior, Checkpoint, TestClient, becomes_true, checkpoint, last_as_reply, set_peer,
+  set_peer_behavior, wait,
 }
 import ./scenes {
-  assistant_director, breakdown, day_path, draft_path, mailed, publish_draft, scene, sheet_path,
-  with_server,
+  admin, assistant_director, breakdown, day_path, draft_path, forecasts, mailed, marks,
+  publish_draft, scene, sheet_path, with_server,
 }
 
 with scenarios
@@ -154,4 +156,66 @@ fn each_has_its_own_offset(dee: TestClient) {
   ]
   expect last_cells(dee, "/days/2027-10-30")
     == ["Ann: 2027-10-31T01:45+02:00|2027-10-31T02:45+02:00|2027-10-31T02:15+01:00"]
+}
+
+// Ann's call is at 08:00, whatever her minutes are.
+fn called_at_eight(makeup: Int, wardrobe: Int) -> Text {
+  lead = makeup + wardrobe
+  start = "2027-03-02T{(8 + lead / 60).zero_pad(2)}:{(lead % 60).zero_pad(2)}"
+  breakdown([scene("7", start, "Pub", "ann")])
+    .replace(`:60,"wardrobe_minutes":30`, ":{makeup},\"wardrobe_minutes\":{wardrobe}")
+}
+
+// This is the open question in NOTES.md.
+test "a change to the times alone is on the sheet and in any later mail, but mails nobody" {
+  (makeup, wardrobe, in_wardrobe, on_set) =
+    each((45, 45, "08:45", "09:30"), (60, 15, "09:00", "09:15"))
+  with_server(() => {
+    dee = assistant_director("dee")
+    _ = dee.put(day_path, called_at_eight(60, 30))
+    wait(5s)
+
+    (since, changed) = (checkpoint(), called_at_eight(makeup, wardrobe))
+    _ = dee.put(draft_path, changed)
+    expect forecasts(dee) == ["Ann: no"]
+    expect publish_draft(dee, draft: 1, revision: 1).int_at("revision") == 2
+    expect mailed(since).is_empty() and marks(dee) == ["Ann: accepted"]
+    expect last_cells(dee, day_path)
+      == ["Ann: 2027-03-02T08:00+01:00|2027-03-02T{in_wardrobe}+01:00|2027-03-02T{on_set}+01:00"]
+
+    _ = admin().post("{day_path}/mail-everyone", "")
+    expect mailed(since) == ["ann"]
+    expect details(since, "ann")[2..4]
+      == [tuesday("Wardrobe", in_wardrobe), tuesday("On set", on_set)]
+  })
+}
+
+// Revision n gives Ann n minutes of makeup and n of wardrobe, and only her times tell them apart.
+test "whatever fails as two directors revise a day, a mail has the times of the revision it names" {
+  set_time_limit(5m)
+  with_server(() => {
+    (directors, since) = ([assistant_director("dee"), assistant_director("dan")], checkpoint())
+    set_peer("smtp", :down)
+    _ = directors[0].put(day_path, called_at_eight(1, 1))
+    _ = directors[0].put(draft_path, called_at_eight(60, 30))
+    wait(500ms)
+    set_peer("smtp", :ok)
+    simulate(() => {
+      _ = tasks.map_index(2, i => {
+        for n in 2..=3 {
+          _ = directors[i].with_header("if-match", "\"{n - 1}\"")
+            .put(day_path, called_at_eight(n, n))
+          wait(500ms)
+        }
+      })
+    })
+
+    expect becomes_true(20m, () => marks(directors[0]) != ["Ann: NOT ACCEPTED: still trying"])
+    for mail in since.outgoing_calls("MAIL") {
+      n = mail.header("subject").cut_text("revision ").1?.cut(':').0.to_int()
+        else panic("a subject has its revision")
+      expect last_as_reply([mail]).body
+        .contains("{tuesday("Wardrobe", "08:0{n}")}\n{tuesday("On set", "08:0{2 * n}")}\n")
+    }
+  })
 }
