@@ -1,6 +1,7 @@
 """What the scripts share: the built server, a client for it, and a mail relay that speaks TLS."""
 import base64, collections, csv, io, json, os, re, socketserver, ssl, subprocess, threading, time
 import urllib.request
+from email import message_from_string
 
 DAY = "/days/2027-03-02"
 SMALL_DAY = {
@@ -84,6 +85,8 @@ class Conversation(socketserver.StreamRequestHandler):
             self.server.to_defer.remove(self.address)
             return self.say("421 4.3.2 try again")
         revision = int(re.search(r"This is revision (\d+)", text)[1])
+        body = message_from_string(text).get_payload(decode=True)
+        self.server.texts[self.address] = body.decode()
         self.server.accepted.append((self.address, revision))
         self.say("250 ok")
 
@@ -102,6 +105,7 @@ class Relay(socketserver.ThreadingTCPServer):
         self.delay = 0  # seconds before each reply
         self.to_defer = set()  # addresses whose next mail is deferred, after its last line
         self.accepted = []  # (address, revision) for each mail that it took
+        self.texts = {}  # the last mail that it took for each address
         self.logins_tried = []
         self.ended = []  # an entry for each conversation that's over
         subprocess.run(
@@ -156,9 +160,11 @@ class Admin:
         print(f"{method} {path}: sent {len(data or '')}, got {len(text)}, {time.time() - began:.2f} s")
         return text
 
+    def rows(self, path):
+        return list(csv.DictReader(io.StringIO(self.call("GET", path + "/sheet.csv"))))
+
     def marks(self, path=DAY):
-        sheet = csv.DictReader(io.StringIO(self.call("GET", path + "/sheet.csv")))
-        return collections.Counter(row["Mail"] for row in sheet)
+        return collections.Counter(row["Mail"] for row in self.rows(path))
 
 
 def wait_for(condition):
