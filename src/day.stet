@@ -1,4 +1,5 @@
 // A shoot day, as of its latest revision.
+import zone { Zone }
 import server/store
 import ./breakdown { Breakdown, Email }
 import ./call { Call }
@@ -43,14 +44,15 @@ pub fn Day.as_revision(take self, revision: Revision, now: Moment) -> Day {
   Day { ..self, revision, revised_at: now }
 }
 
-// Returns none if the person has no call.
-pub fn Day.times_of(self, email: Email) -> Times? {
+// Returns none if the person has no call. `local` is the breakdown's time zone, which is slow to
+// load.
+pub fn Day.times_of(self, local: Zone, email: Email) -> Times? {
   given = try @calls.get(email)
   person = @breakdown.people.first_where(it => it.email == email)
     else panic("a call is for one of the day's people")
   first = @breakdown.scenes.first_where(scene => scene.people.has(email))
     else panic("whoever has a call is in a scene")
-  Times(person, given.time, first.start, @breakdown.zone())
+  Times(person, given.time, first.start, local)
 }
 
 // Returns the revision that saving `edited` would make. The same breakdown again makes none.

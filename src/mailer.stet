@@ -140,8 +140,8 @@ fn look_up(to: Recipient) -> (Delivery, Letter, Times?) {
   }
 
   state = database.state()
-  times =
-    state.days.read(to.date, day => day.times_of(to.email)) else panic("a day is never removed")
+  times = state.days.read(to.date, day => day.times_of(day.breakdown.zone(), to.email))
+    else panic("a day is never removed")
   (state.delivery(to.date, to.email), state.latest_letter(to.date, to.email), times)
 }
 

@@ -169,7 +169,12 @@ fn write(date: Date, revision: Str, day: Day, lines: [Line]) -> csv.Writer {
       row == header
     } else {
       done <= lines.size
-        and row == cells(date, revision, lines[done - 1], day.times_of(lines[done - 1].email))
+        and row == cells(
+          date,
+          revision,
+          lines[done - 1],
+          day.times_of(day.breakdown.zone(), lines[done - 1].email),
+        )
     }
   }
 
@@ -179,8 +184,9 @@ fn write(date: Date, revision: Str, day: Day, lines: [Line]) -> csv.Writer {
     header.map(name => if name is "Name" | "Location" | "Scenes" { :words } else { :general }),
   )
   sheet.write_row(header)
+  local = day.breakdown.zone()
   for line in lines {
-    sheet.write_row(cells(date, revision, line, day.times_of(line.email)))
+    sheet.write_row(cells(date, revision, line, day.times_of(local, line.email)))
   }
 
   sheet

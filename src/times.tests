@@ -42,8 +42,8 @@ fn in_berlin(start: Str, makeup: LeadMinutes, wardrobe: LeadMinutes) -> Text {
     LocalTime.parse(zone_named("Europe/Berlin"), start),
     ann(makeup, wardrobe),
   )
-  expect day.times_of(each("bo", "nobody")) is none
-  shown(day.times_of("ann") else panic("she has a call"))
+  expect day.times_of(day.breakdown.zone(), each("bo", "nobody")) is none
+  shown(day.times_of(day.breakdown.zone(), "ann") else panic("she has a call"))
 }
 
 test in_berlin {
@@ -68,7 +68,8 @@ test "in every zone, times that span a clock change read as the clocks do" {
       clocks = [wardrobe - 1m * person.makeup_minutes, wardrobe, start.at].map(
         at => local.format("%d %R%:z", at)
       )
-      expect day_of(name, start, person).times_of("ann").map(it => shown(it)) == clocks.join(", ")
+      expect day_of(name, start, person).times_of(local, "ann").map(it => shown(it))
+        == clocks.join(", ")
     }
   }
 }
