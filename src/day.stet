@@ -1,4 +1,5 @@
 // A shoot day, as of its latest revision.
+import time
 import zone { Zone }
 import server/store
 import ./breakdown { Breakdown, Email }
@@ -47,6 +48,41 @@ pub fn Day.as_revision(take self, revision: Revision, now: Moment) -> Day {
 // Returns none if the person has no call. `local` is the breakdown's time zone, which is slow to
 // load.
 pub fn Day.times_of(self, local: Zone, email: Email) -> Times? {
+  claim (result is not none) == @calls.has(email)
+  claim if result is some(found) {
+    @breakdown.scenes.first_where(scene => scene.people.has(email))?.start == found.on_set
+      and (found.makeup is none or found.makeup == @calls.get(email)?.time)
+  }
+
+  // The times begin at the call, and leave each step its minutes. A Moment's sums stop at the end
+  // of the calendar, which is far past any start that's accepted.
+  claim if result is some(found) and found.on_set.at.ms() <= time.max_millis {
+    @calls.get(email)?.time.at == (found.makeup else found.wardrobe else found.on_set).at
+      and every person in @breakdown.people {
+        if person.email == email { found.leave_exact_minutes(person) }
+      }
+  }
+
+  // Nobody is due on set after one of their scenes has started.
+  claim if result is some(found) {
+    every scene in @breakdown.scenes {
+      if scene.people.has(email) { found.on_set.at <= scene.start.at }
+    }
+  }
+
+  // Wardrobe is shown as the clocks are then, unless the zone's rules have changed since the save.
+  claim if result is some(found)
+      and found.wardrobe is some(wardrobe)
+      and @calls.get(email) is some(called) {
+    if [called.time, found.on_set].all(
+      saved => saved.utc_offset == local.offset_at(saved.at).seconds
+    ) {
+      wardrobe.utc_offset == local.offset_at(wardrobe.at).seconds
+    } else {
+      wardrobe.utc_offset == called.time.utc_offset
+    }
+  }
+
   given = try @calls.get(email)
   person = @breakdown.people.first_where(it => it.email == email)
     else panic("a call is for one of the day's people")

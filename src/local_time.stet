@@ -20,6 +20,8 @@ pub type Misread = malformed | skipped | ambiguous | wrong_offset
 // Reads a time such as 2027-03-02T21:30. It may end in its offset from UTC, and has to if the
 // clocks show it twice.
 pub fn LocalTime.parse(local: Zone, text: Str) -> LocalTime {
+  claim if succeeds { result.utc_offset == local.offset_at(result.at).seconds }
+
   if not has_every_digit(text) { fail Misread.malformed }
   parsed = zone.parse("%FT%R", text) else zone.parse("%FT%R%:z", text) else fail Misread.malformed
   if parsed.offset is some(offset) {

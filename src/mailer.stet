@@ -137,6 +137,8 @@ fn look_up(to: Recipient) -> (Delivery, Letter, Times?) {
   claim any saved_state.Database<State>.state(_) returned saved {
     saved.deliveries.row((to.date, to.email)) == result.0
       and saved.days.row(to.date)?.letter_to(to.email) == result.1
+      and saved.days.row(to.date) is some(day)
+      and day.times_of(day.breakdown.zone(), to.email) == result.2
   }
 
   state = database.state()

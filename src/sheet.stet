@@ -147,6 +147,10 @@ fn cells(date: Date, revision: Str, line: Line, times: Times?) -> List<Text> {
     result[5] == "no call"
   }
 
+  claim result[10] == (times?.makeup?.iso() else "")
+    and result[11] == (times?.wardrobe?.iso() else "")
+    and result[12] == (times?.on_set.iso() else "")
+
   person: List<Text> = ["{date}", revision, line.name, line.email]
   person + call_cells(line.call) + [mark(line.status)] + time_cells(times)
 }
