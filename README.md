@@ -1,9 +1,10 @@
 # Call Sheet Dispatcher
 
 An HTTP service for one film production. An assistant director saves each shoot day's breakdown, and
-everyone in it is mailed their own call time, location and scenes. When the breakdown changes, only
-those whose day changed get a correction. The production office downloads the sheet as CSV. A day can be
-prepared and checked as a draft, which mails nobody until it's published.
+everyone in it is mailed their own call time, location and scenes, and when they're due in makeup, in
+wardrobe and on set. When the breakdown changes, only those whose call changed get a correction. The
+production office downloads the sheet as CSV. A day can be prepared and checked as a draft, which mails
+nobody until it's published.
 
 ## Running it
 
@@ -36,6 +37,39 @@ Log in, save a night shoot, and download its sheet. Ann's call is at 23:00 on 2 
       ]
     }'
     curl 127.0.0.1:8080/days/2027-03-02/sheet.csv -H "Authorization: Bearer $TOKEN"
+
+## Makeup, wardrobe and the set
+
+People go to makeup, then to wardrobe, and then to the set.
+
+| Time | What it is | Who has it |
+|-|-|-|
+| Makeup | Their call time | Those whose makeup minutes aren't 0 |
+| Wardrobe | Their first scene's start minus their wardrobe minutes | Those whose wardrobe minutes aren't 0 |
+| On set | Their first scene's start | Everyone who has a call |
+
+A mail has a line for each one that the person has. This is Ann's, for the night shoot above:
+
+    Subject: Shoot of Tue 2 Mar 2027, revision 1: call at 23:00 on Tue 2 Mar
+
+    Ann,
+
+    Call time: Tuesday 2 March 2027, 23:00 (UTC+01:00)
+    Makeup: Tuesday 2 March 2027, 23:00 (UTC+01:00)
+    Wardrobe: Wednesday 3 March 2027, 00:00 (UTC+01:00)
+    On set: Wednesday 3 March 2027, 00:30 (UTC+01:00)
+    Location: Docks
+    Scenes: 12A
+
+    This is revision 1 of the call sheet for Tue 2 Mar 2027.
+    It replaces any earlier mail about that day.
+
+The day's sheet and the draft's end with the columns `Makeup`, `Wardrobe` and `On set`. A cell is like
+`2027-03-03T00:30+01:00`, or empty if the person has no such time.
+
+A correction only goes out for a new call time, location or scene list. So if you move 15 of Ann's
+minutes from makeup to wardrobe, the sheet has her new wardrobe time, but she isn't mailed, and stays
+`accepted`. Tell her yourself, or have an admin mail everyone.
 
 ## An evening's work
 
@@ -137,6 +171,18 @@ the time zone data. What they say of earlier mail doesn't hold across a restore 
   that's short of a digit), showing a time as text (tried in every zone), the words of the mail, and
   that a valid breakdown is accepted and saved.
 
+**Makeup, wardrobe and on-set times** (src/times.stet, src/day.stet)
+- Proved: everyone who has a call has these times, and nobody else. On set is their first scene's start,
+  and no scene of theirs starts earlier. They have a makeup or a wardrobe time just when its minutes
+  aren't 0, and it leaves them exactly those minutes. The first of their times is at their call.
+- Proved: a start that's read gets the offset that its time zone has then, and Makeup is the call time
+  itself. Wardrobe gets the zone's offset at its own moment, so long as the zone's data still agrees
+  with the saved call and start.
+- Proved: a mail is written from the person's times in the revision of its call, and a sheet's last three
+  cells from their times in the revision or draft that it names.
+- Only tested: that a start is read in the day's own zone, the mail's lines and their order, the columns'
+  names, and showing each time as text.
+
 **Corrections** (src/delivery.stet, src/outbox.stet, src/mailer.stet)
 - Proved: a person is due a mail exactly when their call isn't the one that they're known to have been
   mailed last, no mail to them is in flight, and this revision's hasn't been sent or given up on.
@@ -208,6 +254,6 @@ the time zone data. What they say of earlier mail doesn't hold across a restore 
   or a draft exists.
 
 The scripts in test/ run the built program against a real SMTP conversation, and need Python and
-OpenSSL. They try the largest day and the largest draft, and `SMTP_LOGIN` with a relay that takes it,
-refuses it or offers no TLS. Those in slow/ are run by hand. They check that mail goes out once a login
-is put right, and through a relay that's slow at every step.
+OpenSSL. They try the largest day and the largest draft, everyone's times on them, and `SMTP_LOGIN` with
+a relay that takes it, refuses it or offers no TLS. Those in slow/ are run by hand. They check that mail
+goes out once a login is put right, and through a relay that's slow at every step.
