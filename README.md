@@ -160,51 +160,58 @@ may be used again too, so don't publish from a preview that's older than the res
 The proofs take Stet's libraries at their word, such as the store, the job queue, the SMTP client and
 the time zone data. What they say of earlier mail doesn't hold across a restore from a backup.
 
+Two things are only tested, for all the rules below:
+- **That a valid request does its job.** The proofs cover steps such as saving, discarding, publishing
+  and writing a sheet, and would still hold if a route refused, or took the wrong step. The rules that
+  say "for every route and job" hold whichever step is taken.
+- **The text that people read.** A mail is proved to be written from the right call and times, but not
+  to say them correctly. The same goes for how a sheet or a preview shows a time.
+
+A person's *call* is their call time, location and scene list. It doesn't include their wardrobe or
+on-set time. A mail is *in flight* from just before its last line goes to the relay until the answer is
+saved. Someone *has been told* their call if the relay accepted their last mail, it had that call, none
+is in flight, and no admin has since asked to mail everyone. Being cut counts as a call here, except
+that someone who was never mailed is only told of it if an admin mails everyone.
+
 **Call times** (src/breakdown_form.stet, src/call.stet, src/day.stet)
-- Proved: a breakdown that's accepted keeps everyone's lead times, and each scene's people and place in
-  the order. Every stored day has a call for each person in a scene, and no others. It's at their first
-  scene's start minus both lead times, has that scene's location and their scenes in order, and leaves
-  them their whole lead time before each of their scenes.
+- Proved: reading a breakdown keeps everyone's lead times, the order of the scenes, and each scene's
+  number, location and people.
+- Proved: a saved day has a call for each person in a scene, and no others. It's at their first scene's
+  start minus both lead times, with that scene's location and their scenes in order. It leaves them
+  their whole lead time before each of their scenes.
 - Proved: when a call is worked out, it gets the offset from UTC that the day's time zone has at that
   moment, and so falls on the date there.
-- Only tested: finding the time zone by its name, reading a scene's start from text (and refusing one
-  that's short of a digit), showing a time as text (tried in every zone), the words of the mail, and
-  that a valid breakdown is accepted and saved.
+- Only tested: finding the time zone by its name, and reading a scene's start in that zone, which
+  includes refusing one that's short of a digit.
 
 **Makeup, wardrobe and on-set times** (src/times.stet, src/day.stet)
 - Proved: everyone who has a call has these times, and nobody else. On set is their first scene's start,
   and no scene of theirs starts earlier. They have a makeup or a wardrobe time just when its minutes
   aren't 0, and it leaves them exactly those minutes. The first of their times is at their call.
-- Proved: a start that's read gets the offset that its time zone has then, and Makeup is the call time
-  itself. Wardrobe gets the zone's offset at its own moment, so long as the zone's data still agrees
-  with the saved call and start.
-- Proved: a mail is written from the person's times in the revision of its call, and a sheet's last three
-  cells from their times in the revision or draft that it names.
-- Only tested: that a start is read in the day's own zone, the mail's lines and their order, the columns'
-  names, and showing each time as text.
+- Proved: Makeup is shown as the call time is, and On set as the scene's start is. Wardrobe gets the
+  zone's offset at its own moment, so long as the zone's data agrees with the saved call and start.
+- Proved: a mail or a sheet is written from the times of the revision or draft that it names.
 
 **Corrections** (src/delivery.stet, src/outbox.stet, src/mailer.stet)
-- Proved: a person is due a mail exactly when their call isn't the one that they're known to have been
-  mailed last, no mail to them is in flight, and this revision's hasn't been sent or given up on.
-- Proved: saving a revision, or recording the relay's answer, asks the queue for a job for whoever is
-  then due, unless the queue says that they have one. A job that finds its mail due offers it to the
-  relay, written from that person's call and addressed to them alone.
+- Proved: a person is due a mail exactly when they haven't been told their call, no mail to them is in
+  flight, and this revision's hasn't been sent or given up on.
 - Proved for every route and job: a mail is only put in flight with the person's own call from the
-  latest revision, and only if that isn't what they're known to have been mailed last.
-- Proved: the queue is told to give each try the time that the SMTP client says it may need.
+  latest revision, and only if they haven't been told it.
+- Proved: after a revision or an answer from the relay, the queue is asked for a job for whoever is due
+  a mail and has none. A job can't end in success without offering the relay the mail that it finds due,
+  addressed to that person alone. Each try gets the time that the SMTP client says it may need.
 - Checked at run time, on every change: whoever is due a mail, or has one in flight, has exactly one
   job. The proofs can't see into the queue.
-- Only tested: that the queue runs its jobs, that mail gets through a slow relay, how long a mail is
-  retried, when a resend makes a revision, and which mails say CORRECTION.
+- Only tested: that a mail that's due does go out, even through a slow relay, how long it's retried,
+  when a resend makes a revision, and which mails say CORRECTION.
 
 **Mailing everyone** (src/outbox.stet, src/delivery.stet, src/state.stet)
-- Proved: a revision that mails everyone makes the server forget the earlier mail of each address on
-  record for that day. Such a person isn't marked `accepted`, or known to have been mailed anything,
-  until a mail of that revision or a later one is accepted.
-- Proved for every route and job: only an admin's change forgets any mail, and only for a day that it
-  revises.
-- Only tested: that the route makes such a revision, with the same breakdown, and what people then
-  get. The tests restore older copies of the server's files, between random saves and relay faults.
+- Proved: once a revision mails everyone, no earlier mail counts for any address on record for that day.
+  None of them is marked `accepted` until a mail of that revision or a later one is accepted.
+- Proved for every route and job: only an admin can make earlier mail stop counting, and only by a new
+  revision of that day.
+- Only tested: that the breakdown stays the same, and what people then get. The tests restore older
+  copies of the server's files, between random saves and relay faults.
 
 **Drafts** (src/drafts.stet, src/preview.stet, src/state.stet)
 - Proved: saving or discarding a draft changes no day, and no record of anyone's mail. Those are all
@@ -215,43 +222,44 @@ the time zone data. What they say of earlier mail doesn't hold across a restore 
   draft's breakdown, and the draft is gone.
 - Proved: the preview leaves out nobody who has a call in the draft or would be mailed, and says
   `maybe` for just those whom the sheet marks `still trying`. If nothing happens between it and the
-  publish, each `yes` is then due a mail with their call from the draft, and no `no` is due one.
+  publish, each `yes` is then due a mail about their call in the draft, and each `no` isn't due one.
 - Proved: a draft's sheet has a row for each of its calls and for nobody else, marked `NOT PUBLISHED`.
-- Only tested: that the preview still holds when mail goes out between it and the publish, its names,
-  order and text, and that it lists nobody else. Also If-Match, the list of drafts, that a publish with
-  the right numbers succeeds and replies as a save does, and that it's all or nothing in a crash, a
-  race or a refusal.
+- Only tested: that the preview still holds when mail goes out before the publish, its names and order,
+  and that it lists nobody else. Also If-Match, the list of drafts, and that a publish is all or nothing
+  in a crash, a race or a refusal.
 
 **Nobody is mailed twice** (src/delivery.stet, src/state.stet, src/mailer.stet)
-- Proved: the SMTP client is only told to complete a mail once that mail is saved as in flight, which
-  takes a later revision than any that the person's record says they may have been mailed.
-  package.stet rules out the client's other ways to send.
-- Proved for every route and job: a mail in flight stays on record until it becomes the last one mailed
-  or is taken back, and the last one is only replaced by a later revision's that was in flight.
-- Proved: a try only takes a mail back, or reports it as failed, after the SMTP client has said that
-  the relay didn't take it. It only reports it as accepted if the client said so.
+- Proved: a mail is saved as in flight before the relay can accept it. That's only allowed for a later
+  revision than any that the person may already have been mailed. package.stet rules out the SMTP
+  client's other ways to send.
+- Proved for every route and job: a mail in flight stays on record until it's recorded as the person's
+  last mail, or as not taken. Their last mail is only replaced by a later revision's that was in flight.
+- Proved: a try only reports a mail as accepted, as not taken or as failed if the SMTP client's answer
+  bears that out.
 - Only tested: that the client's answers are true, and that the queue runs one try of a job at a time
   and records that try's own answer. The tests simulate crashes, power loss, lost replies and edits
   that race.
 
 **The sheet** (src/sheet.stet)
-- Proved: every saved day can be downloaded. The file is written from its latest revision, with exactly
-  one row for each person who has a call, and for each who has yet to be told that they're cut. A row
-  has that person's address, call date and location. It's marked `accepted` exactly when its call is
-  the one that they're known to have been mailed last.
-- Only tested: the other cells' text, the order of the rows, and how the CSV is quoted.
+- Proved: the download is written from the day's latest revision. It has exactly one row for each person
+  who has a call, and for each who has yet to be told that they're cut. A row has that person's address,
+  call date, call time and location.
+- Proved: a row is marked `accepted` exactly when the person has been told its call. Their mail may still
+  have older wardrobe and on-set times than the row.
+- Only tested: the names, zones and scene lists, the header, the order of the rows, and how the CSV is
+  quoted.
 
 **Access and limits** (src/state.stet, src/day_routes.stet, src/draft_routes.stet, src/accounts.stet)
-- Proved for every route and job: only an assistant director or the admin changes a day or a draft, a
+- Proved for every route and job: only an assistant director or an admin changes a day or a draft, a
   day's revisions count up by one, and everyone who is called has a record of their mail.
-- Proved: each route in src/day_routes.stet and src/draft_routes.stet needs an account. Each in
-  src/accounts.stet needs a staff account, apart from logging in or out and changing your own password.
-- Proved: the list of accounts has every one that server/members gives it, with its role.
-- Checked at run time, on every change: the limit of 5,000 recipients. The proved rules in
-  `State.rules` are checked then too.
-- Only tested: signing in, that only admins count as staff, that the list is in order and has just
-  those who can sign in, that any account can be removed, and that a stranger can't tell that a day
-  or a draft exists.
+- Proved: every route for days and drafts needs an account. Listing, adding and removing accounts needs
+  what the server calls a staff account. That only admins count as staff is only tested.
+- Proved: sorting the list of accounts for display drops none and changes no role. That it's in order,
+  and has everyone who can sign in and nobody else, is only tested.
+- Checked at run time, on every change: the limit of 5,000 addresses, and the rules above that are
+  proved for every route and job.
+- Only tested: signing in, that any other account can be removed and then has no access, and that a
+  stranger can't tell that a day or a draft exists.
 
 The scripts in test/ run the built program against a real SMTP conversation, and need Python and
 OpenSSL. They try the largest day and the largest draft, everyone's times on them, and `SMTP_LOGIN` with
