@@ -49,3 +49,60 @@ and scene 8 at Docks at 14:00.
 8. **An ordinary scene list has an apostrophe in the CSV.** Ann's Scenes cell is `'7, 8`, though `7` and
    `12A, 13` have none. It keeps a spreadsheet from reading the cell as a number or a date, but the CSV
    library says that Excel shows it. Neither README.md nor NOTES.md mentions it.
+
+## 2027-01-07, a second look, at 84a9fb4
+
+**One minor bug was found.** This review looked where the one above didn't. It used the built server and
+a relay that speaks SMTP over TLS, except that the three days and the disk faults were simulated.
+
+- **The relay's refusals.** 14 replies at each of MAIL, RCPT, DATA and a mail's last line. See the bug.
+- **The relay's limits.** With 3 connections at once or 30 mails a minute, 100 people were each mailed
+  within about 3 minutes, or 7 under a harsher limit. Forty addresses left waiting from the day before
+  held them up by 68 s at most. Port 465 and AUTH LOGIN work.
+- **Three days of retries.** With the relay down or deferring, and a power loss halfway, mail was still
+  tried at 71:50 and marked failed by 72:20. A resend then mailed each person once.
+- **A full or failing disk,** before a send and during one. Saves were refused, each person was mailed
+  once, and the sheet was right after a restart.
+- **Upgrades** from 2fde812, 192b09d and 4309563, after a stop or a kill, with mail in every state. Days,
+  accounts, sessions, waiting mail and a draft all came through, and got the three new times.
+- **New time zone data,** by saving with a build that had Vancouver's old rules. No saved time changed.
+- **What a mail reader sees.** Names, locations and `PRODUCTION` with emoji, quotes, leading dots and
+  encoded words all decoded correctly, and each mail had its own Message-ID.
+- **Callers.** Malformed and weak If-Match, password changes and logouts across a kill, an account
+  removed halfway through its upload, and starting with an `ADMIN_NAME` that's taken.
+- **Size.** An 8 MiB day in four-byte characters, up to 5,000 addresses, took 0.6 s a request at most.
+  Saving 200 days of 100 people at once sent 20,000 mails, none of them twice.
+
+### Bug
+
+1. **Some refusals that don't call the address bad are never retried, including a sending limit.**
+   - *Input.* Save a day that calls Ann. The relay answers `RCPT TO` with
+     `550 Daily sending quota exceeded`, and takes all mail again 3 s later.
+   - *Right answer.* Her row says `still trying`, and she's mailed once the relay recovers. NOTES.md
+     says that only an address that the relay calls bad is marked at once: "Any other refusal … may be
+     a sending limit, so it counts as deferred." That's what happens if the same words come after the
+     mail's last line, or with the code `550 5.4.5`. She's then mailed a minute later.
+   - *What it did.* Her row said `NOT ACCEPTED: failed` after one try, and there was no other in ten
+     minutes. The log has only "550 at recipients", without the relay's words. A resend did mail her,
+     so she only misses her call if nobody reads the sheet.
+   - *Also marked failed at once.* At `RCPT TO`: `550 5.2.1 The user is receiving mail too quickly`,
+     `552 5.2.2 Mailbox full` and `553 Sender is not allowed to relay emails`. At any of the four steps:
+     `554 5.6.0` and `552 5.3.4`. Those two are about the message, so there the rule may be what's wrong.
+
+### For the owner to decide
+
+These follow from rules that look deliberate, and add to the eight above. Each was seen.
+
+9. **Mail that's only printed counts as accepted.** Save a day under `SMTP=log`, as README.md's example
+   does, and restart on the same data with a real relay. The sheet says `accepted`, and neither the same
+   save nor a resend mails anyone. Should README.md warn of this?
+10. **Recasting at the same address mails nobody.** Replace Ann with Bea at an agent's address, with the
+    same call. Bea's row says `accepted`, though the only mail was written to Ann.
+11. **After mailing everyone, a mistyped address stays on the sheet.** Save `anm@`, which the relay
+    refuses, and correct it to `ann@`, which clears its row. Mailing everyone brings it back as
+    `no call` and `failed`. Each resend then makes another revision, and the row stays.
+12. **A call can be mailed after its shoot.** With the relay down from 1 March until the evening of
+    3 March, everyone was then mailed their call for 2 March, and marked `accepted`.
+13. **After new time zone data, a saved day can't be sent back as it's read.** `GET` has the old offset,
+    as in `09:30-08:00`, and `PUT` refuses that with a 400 that names the field. Saving it without the
+    offset sends everyone a CORRECTION with the same clock times. Until then nothing says that it's stale.
