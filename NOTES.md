@@ -1,13 +1,5 @@
 # Notes
 
-## Open questions about the spec
-
-- Should someone get a correction when only their makeup, wardrobe or on-set time changes? That happens
-  if minutes move between makeup and wardrobe, or if their first scene moves and their lead times make
-  up for it. SPEC.md and rule 2 only correct a call time, location or scene list, so today they get
-  none, and the preview says `no`. The sheet then has their new times and still says `accepted`, while
-  their last mail has the old ones.
-
 ## What must always hold
 
 1. My call time is my first scene's start minus my makeup and wardrobe times, on the right day even
@@ -38,6 +30,8 @@
 - A person's location is where they report, which is their first scene's, and their scene list is the
   scene numbers in shooting order. So when one of their later scenes moves in time or place and keeps
   its order, they get no correction.
+- A change to someone's makeup, wardrobe or on-set time alone sends no correction, and the preview says
+  `no`. The sheet has their new times and still says `accepted`, while their last mail has the old ones.
 - Scenes are listed in shooting order, so none starts before the one above it. Reordering them means
   giving them new start times too, unless they start together.
 - A scene starts on the shoot's date or the next, and a shoot is in the years 2000 to 2999.
