@@ -18,7 +18,7 @@ pub fn with_relay_at(address: Str, scene: fn()) {
   scenarios.run(main.main, settings: settings.map(it => it[..]), scene)
 }
 
-fn log_in(name: Str) -> TestClient {
+pub fn log_in(name: Str) -> TestClient {
   as_user(name)
     .with_login(anonymous().post("/login", "name={name}&password={name}+password", :form))
 }

@@ -1,6 +1,11 @@
 // Keeping data that's for trying the server out apart from data that's for real.
-import server/scenarios { checkpoint, kill, mail_relay_address, start, start_command }
-import ./scenes { admin, day_path, mailed, marks, usual_day, with_relay_at }
+import server/scenarios {
+  anonymous, checkpoint, kill, mail_relay_address, power_loss, send_sigterm, start, start_command,
+}
+import ./main
+import ./scenes {
+  admin, breakdown, day_path, log_in, mailed, marks, scene, usual_day, with_relay_at,
+}
 
 with scenarios
 
@@ -24,5 +29,51 @@ test "data whose mail was only printed doesn't start with a real relay" {
 
     start([])
     expect boss.get("/days").int_at("days.0.revision") == 1
+  })
+}
+
+type Ending = stopped | killed | power_lost
+
+// One run of the server. With `adds_admin`, it's started with an admin's name that's new.
+data Run { prints: Bool, adds_admin: Bool, saves: Bool, ending: Ending }
+type Runs = List<Run> where it.size <= 3
+
+test "however it's started and stopped, data only ever serves as it first did" (
+  first: Run,
+  later: Runs,
+) {
+  set_time_limit(5m)
+  scenarios.run(main.main, autostart: false, settings: ["MAIL_FROM=calls@example.com"], () => {
+    var accounts = 0
+    for i, run in [first] + later {
+      smtp = if run.prints { "log" } else { mail_relay_address("relay {i}") }
+      name = if run.adds_admin { "admin{i}" } else { "" }
+      settings: List<Text> = ["SMTP={smtp}", "ADMIN_NAME={name}", "ADMIN_PASSWORD={name} password"]
+      since = checkpoint()
+      if run.prints != first.prints {
+        expect_refusal(settings.map(it => "'{it}'").join(" "))
+        expect mailed(since).is_empty()
+        continue
+      }
+
+      start(settings)
+      expect anonymous().get("/healthz").status() == 200
+      if run.adds_admin {
+        // A start that was refused has added nobody.
+        accounts += 1
+        boss = log_in(name)
+        expect boss.get("/accounts").int_at("accounts.size") == accounts
+        if run.saves {
+          _ = boss.put(day_path, breakdown([scene("{i}", "2027-03-02T09:30", "Pub", "ann")]))
+          expect mailed(since).has("ann") != first.prints and marks(boss) == ["Ann: accepted"]
+        }
+      }
+
+      match run.ending {
+        :stopped => send_sigterm()
+        :killed => kill()
+        :power_lost => power_loss()
+      }
+    }
   })
 }
