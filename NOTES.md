@@ -22,10 +22,12 @@
 15. My makeup, wardrobe and on-set times leave me exactly the minutes that were entered for each. Each
     is shown as the clocks on set are at that moment.
 16. The times in a mail or on a sheet are those of the revision or draft that it names.
+17. A printed mail never stands in for a real one, except in data that's older than this rule.
 
 ## Other rules
 
 - One server is one production, with one sheet for each date. Nobody can sign themselves up.
+- Older data that has no account and no day counts as new, so its next start makes it trial or real.
 - Admins are equal, so any of them can remove the rest, even the first.
 - A person's location is where they report, which is their first scene's, and their scene list is the
   scene numbers in shooting order. So when one of their later scenes moves in time or place and keeps

@@ -9,11 +9,12 @@ nobody until it's published.
 ## Running it
 
     stet build
-    ADMIN_NAME=admin ADMIN_PASSWORD='a long password' MAIL_FROM=calls@example.com SMTP=log tmp/main
+    ADMIN_NAME=admin ADMIN_PASSWORD='a long password' MAIL_FROM=calls@example.com \
+      SMTP=log DATA=tmp/trial-data tmp/main
 
 | Setting | Meaning |
 |-|-|
-| `SMTP` | The mail relay's `HOST:PORT`, which has to offer TLS. `log` prints the mail instead |
+| `SMTP` | The mail relay's `HOST:PORT`, which has to offer TLS. `log` prints the mail instead, for trying the server out |
 | `SMTP_LOGIN` | `user:password@HOST`, if the relay needs a login |
 | `MAIL_FROM`, `PRODUCTION` | The sender's address and, optionally, its name |
 | `ADMIN_NAME`, `ADMIN_PASSWORD` | The first account, which adds the others. Each name is only used once, so to replace a lost admin, start with a new one |
@@ -37,6 +38,17 @@ Log in, save a night shoot, and download its sheet. Ann's call is at 23:00 on 2 
       ]
     }'
     curl 127.0.0.1:8080/days/2027-03-02/sheet.csv -H "Authorization: Bearer $TOKEN"
+
+## Trial data and real data
+
+A printed mail is marked `accepted`, so data is either for trying out or for real, as its first start
+decides. If that had `SMTP=log`, a start with a real relay is refused, and the other way round. The
+server then exits with an error, and serves and mails nothing. So give a trial a `DATA` of its own, as
+above. Real data can move from one relay to another.
+
+Data from before this check still starts either way, so its sheet may say `accepted` for a mail that
+was only printed. To cure that, start it with the real relay, and have an admin send
+`POST /days/:date/mail-everyone` for each day whose mail was printed.
 
 ## Makeup, wardrobe and the set
 
@@ -239,6 +251,13 @@ that someone who was never mailed is only told of it if an admin mails everyone.
 - Only tested: that the client's answers are true, and that the queue runs one try of a job at a time
   and records that try's own answer. The tests simulate crashes, power loss, lost replies and edits
   that race.
+
+**Trial data and real data** (src/trial.stet, src/main.stet, src/state.stet)
+- Proved: the server only adds an admin, serves or mails once the data has passed the check. That marks
+  new data as trial or real, and refuses just the data that has the other mark.
+- Proved for every route and job: the mark never changes, and data that has a day is never given one.
+- Only tested: telling from `SMTP` whether mail is printed, telling new data by its having no account,
+  and what the error says.
 
 **The sheet** (src/sheet.stet)
 - Proved: the download is written from the day's latest revision. It has exactly one row for each person

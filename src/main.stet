@@ -17,6 +17,7 @@ import ./delivery { Delivery }
 import ./draft_routes
 import ./mailer { Mailer }
 import ./state { database }
+import ./trial { Purpose }
 
 // All mail goes through `attempt`, which has the claims on when it's sent and taken back.
 claim never uses mail.try_send_smtp_if except [Mailer.attempt]
@@ -37,8 +38,16 @@ fn sign_in(request: http.SignInRequest) -> auth.SignIn<Text> {
   members.identify_caller(request, database.members())
 }
 
+spec fn has_settled_purpose() -> Bool {
+  last Purpose.from_settings returned purpose and trial.settle(purpose) returned _
+}
+
 // HOSTS lists the names that the server answers to, and DATA is the folder for its data.
 fn main() {
+  // A start on the wrong kind of data adds no account, and serves and mails nothing.
+  claim before members.add_admin_from_env(_) { has_settled_purpose() }
+  claim before http.serve(_) { has_settled_purpose() }
+
   system.private_file_modes()  // so that this machine's other users can't read what it saves
   host = settings.host("HOST") else "127.0.0.1"
   port = settings.port("PORT") else 8080
@@ -52,7 +61,9 @@ fn main() {
   // Check the settings first, since opening the data may upgrade it, and that can't be undone.
   http_config.validate(host)
   _ = Mailer.from_settings()
+  purpose = Purpose.from_settings()
   with saved_state.Store = database.open() {
+    trial.settle(purpose)
     members.add_admin_from_env("ADMIN_NAME", "ADMIN_PASSWORD", database, Role.admin.level)
     cores.each(config.core_count(port), _ => {
       mailer = Mailer.from_settings()

@@ -9,13 +9,17 @@ import ./main
 pub fn with_server(scene: fn()) { with_relay_at(mail_relay_address("smtp"), scene) }
 
 pub fn with_relay_at(address: Str, scene: fn()) {
-  settings: List<Text> = [
+  settings = settings_for(address)
+  scenarios.run(main.main, settings: settings.map(it => it[..]), scene)
+}
+
+pub fn settings_for(relay: Str) -> List<Text> {
+  [
     "ADMIN_NAME=admin",
     "ADMIN_PASSWORD=admin password",
-    "SMTP={address}",
+    "SMTP={relay}",
     "MAIL_FROM=calls@example.com",
   ]
-  scenarios.run(main.main, settings: settings.map(it => it[..]), scene)
 }
 
 pub fn log_in(name: Str) -> TestClient {

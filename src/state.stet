@@ -8,6 +8,7 @@ import ./day { Day, Letter, Revision }
 import ./delivery { Delivery, Mailed }
 import ./draft { Draft, DraftNumber }
 import ./outbox { Recipient }
+import ./trial { Purpose }
 
 pub type State {
   pub days: store.Table<Date, Day> = store.Table(),
@@ -16,6 +17,8 @@ pub type State {
   pub drafts: store.Table<Date, Draft> = store.Table(),
   // This outlasts the date's draft, so that no number is used again.
   pub last_draft_numbers: store.Table<Date, DraftNumber> = store.Table(),
+  // The first start sets this. Data from before it was added has none.
+  pub purpose: Purpose? = none,
 }
 
 pub State is store.Tables
@@ -66,7 +69,11 @@ pub State is saved_state.Stored {
 
   fn rules(before: State, after: State, edit tx: Tx) {
     // A new table won't compile until it's listed here.
-    State { days, deliveries, drafts, last_draft_numbers } = after
+    State { days, deliveries, drafts, last_draft_numbers, purpose } = after
+
+    settled = purpose == before.purpose or before.purpose is none and before.days.size() == 0
+    kept_settled = tx.keeps_rule("data only gets its purpose once, before any day", settled)
+    proved require kept_settled
 
     revisions_count_up = days.all_changes(before.days, (_, old_day, new_day) => {
       new_day is some(day) and day.revision - 1 == (old_day?.revision else 0)

@@ -242,3 +242,15 @@ test "a draft only changes with its day by being published" {
     state.days.put(date, day_calling("ann", 3))
   })
 }
+
+test "data only gets its purpose once, before any day" {
+  (was, now) = (each(none, some(Purpose.trial)), each(none, some(Purpose.real)))
+  has_day = each(false, true)
+  var before = State { purpose: was }
+  var tx = saved_state.fake_tx("ann", Moment.epoch(), Role.admin.level)
+  if has_day { before.days.put(date, empty_day(1)) }
+  var after = copy before
+  after.purpose = now
+  saved_state.run_rules(before, after, edit tx)
+  expect (tx.broken_rule is none) == (was is none and (now is none or not has_day))
+}

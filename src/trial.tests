@@ -1,10 +1,14 @@
-// Keeping data that's for trying the server out apart from data that's for real.
+import system
+import server/members
+import server/saved_state
 import server/scenarios {
-  anonymous, checkpoint, kill, mail_relay_address, power_loss, send_sigterm, start, start_command,
+  anonymous, checkpoint, kill, mail_relay_address, power_loss, run_command, send_sigterm, start,
+  start_command,
 }
+import ./access { Role }
 import ./main
 import ./scenes {
-  admin, breakdown, day_path, log_in, mailed, marks, scene, usual_day, with_relay_at,
+  admin, breakdown, day_path, log_in, mailed, marks, scene, settings_for, usual_day, with_relay_at,
 }
 
 with scenarios
@@ -75,5 +79,60 @@ test "however it's started and stopped, data only ever serves as it first did" (
         :power_lost => power_loss()
       }
     }
+  })
+}
+
+test "data that had a real relay doesn't start with SMTP=log, even with nothing saved" {
+  with_relay_at(mail_relay_address("first"), () => {
+    send_sigterm()
+    expect_refusal("SMTP=log")
+
+    start(["SMTP={mail_relay_address("second")}"])
+    since = checkpoint()
+    _ = admin().put(day_path, usual_day())
+    expect mailed(since) == ["ann", "bo", "cy"]
+  })
+}
+
+test "whatever fails in its first start, data that has printed a mail is a trial's" {
+  set_time_limit(5m)
+  scenarios.run(main.main, autostart: false, () => {
+    simulate(() => start(settings_for("log")))
+    start([])
+    expect admin().put(day_path, usual_day()).status() == 201
+    power_loss()
+    expect_refusal("SMTP={mail_relay_address("smtp")}")
+  })
+}
+
+// Leaves the data as the first start of an older release did.
+fn older_main() {
+  with saved_state.Store = database.open() {
+    members.add_admin_from_env("ADMIN_NAME", "ADMIN_PASSWORD", database, Role.admin.level)
+    database.close()
+  }
+}
+
+fn either_build() -> u8 {
+  if Env.get("BUILD") != "old" { return main.main() }
+  older_main() catch _ { return 1 }
+  0
+}
+
+test "older data starts either way, and mailing everyone replaces its printed mail" {
+  printing = settings_for("log")
+  scenarios.run(either_build, autostart: false, settings: printing.map(it => it[..]), () => {
+    expect run_command("BUILD=old").exit_code == 0
+    start([])
+    (boss, since) = (admin(), checkpoint())
+    _ = boss.put(day_path, usual_day())
+    expect mailed(since).is_empty()
+
+    start(["SMTP={mail_relay_address("smtp")}"])
+    expect boss.post("{day_path}/mail-everyone", "").int_at("revision") == 2
+    expect mailed(since) == ["ann", "bo", "cy"]
+
+    start(["SMTP=log"])
+    expect boss.get(day_path).status() == 200
   })
 }
