@@ -33,6 +33,7 @@ const patience = 72h
 pub fn Mailer.run(self) {
   // A try has as long as server/mail says it may need, so a relay that's slow still gets the mail.
   claim before Queue.run(_, _, _, _, _, given) { given.try_timeout >= mail.try_timeout }
+  claim before Queue.run(_, _, _, _, _, given) { given.give_up is :not_ever }
 
   options = jobs.Options {
     waits: jobs.doubling(1s, 1m),
@@ -78,6 +79,10 @@ fn Mailer.attempt(self, job: jobs.Job<Recipient>) -> Outcome {
   claim if succeeds {
     (result is :accepted) == (mail.try_send_smtp_if returned :done(_))
   }
+
+  // Whatever the relay says in declining a mail, that doesn't end the job before its time is up.
+  claim fails or not was_declined() or has_waited_too_long(job) returned true
+  claim never uses jobs.give_up
 
   to = job.value
   (delivery, letter, times) = look_up(to)
@@ -127,6 +132,14 @@ spec fn is_mail_of(
 
 // A job that's still waiting takes on each later revision's mail, which gets the full time too.
 fn has_waited_too_long(job: jobs.Job<Recipient>) -> Bool {
+  claim if result {
+    last Clock.now returned now
+      and now - job.added_at >= 72h
+      and any saved_state.Database<State>.state(_) returned saved {
+        saved.days.row(job.value.date) is some(day) and now - day.revised_at >= 72h
+      }
+  }
+
   revised_at = database.state().days.read(job.value.date, day => day.revised_at)
     else panic("a day is never removed")
   Clock.now() - max(job.added_at, revised_at) >= patience
