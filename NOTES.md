@@ -23,6 +23,7 @@
     is shown as the clocks on set are at that moment.
 16. The times in a mail or on a sheet are those of the revision or draft that it names.
 17. A printed mail never stands in for a real one, except in data that's older than this rule.
+18. No refusal ends my mail's retries before its three days are up.
 
 ## Other rules
 
@@ -59,10 +60,10 @@
   But once an admin has asked to mail everyone, no later save cancels a person's mail.
 - A mail that the relay never confirms isn't sent again for its revision, and is marked "may have been
   sent". The next revision mails that person again, even if their call is the same.
-- Mail that the relay defers, or that can't reach it, is retried until three days after the day's
-  latest revision, and then marked as failed. An address that the relay calls bad is marked at once.
-  Any other refusal, such as 550 5.7.1 or 550 5.4.1, may be a sending limit, so it counts as deferred.
-  Each later revision tries those people again.
+- Mail that the relay defers or refuses, or that can't reach it, is retried until three days after the
+  day's latest revision, and then marked as failed. Each later revision tries those people again.
+- The mark `refused, still trying` goes by the latest try that has ended, even one for an earlier
+  revision. A refusal that blames neither the address nor the mail, such as 550 5.7.1, doesn't get it.
 - A day has at most 1,000 people and 100 scenes, in 8 MiB of JSON, and calls at most 5,000 addresses
   over all its revisions.
 - Names and locations are one line of up to 200 characters, and scene numbers of up to 20. Spaces

@@ -109,8 +109,9 @@ The preview has each person's call now and in the draft:
        "proposed":{"time":"2027-03-03T08:00+01:00","location":"Pub","scenes":["7"]},"mail":"yes"}]}
 
 `mail` is `yes` if publishing would mail them, and `no` if it wouldn't. A new revision also mails
-someone whose mail failed or wasn't confirmed, even with the same call. It's `maybe` while the sheet marks them
-`still trying`, since it then depends on whether that mail gets through first.
+someone whose mail failed or wasn't confirmed, even with the same call. It's `maybe` while the sheet
+marks them `still trying` or `refused, still trying`, since it then depends on whether that mail gets
+through first.
 
 Publish with the preview's `draft` and `revision`. The mail goes out, and the draft is gone.
 
@@ -146,7 +147,14 @@ The roles are `office`, `assistant_director` and `admin`, and each includes thos
 | `POST /accounts`, `DELETE /accounts/:name` | admin | The first takes `name`, `password` and `role`. The second removes any account but your own, even another admin's |
 
 The sheet's Mail column says `accepted` once the relay has accepted a mail with that person's current
-call. Until then it says `NOT ACCEPTED`, and why: `still trying`, `failed` or `may have been sent`.
+call. Until then it says `NOT ACCEPTED`, and why:
+
+| Mark | Meaning |
+|-|-|
+| `still trying` | The mail is on its way, or is being retried. Whatever the relay's refusal, that goes on for three days |
+| `refused, still trying` | The same, but at the latest try the relay called the address or the mail bad. That may mean a bad address or a sending limit, so check the address for a typo |
+| `failed` | It's no longer being tried. A resend tries again |
+| `may have been sent` | The relay never confirmed it. A resend mails the person again |
 
 ## After restoring a backup
 
@@ -212,10 +220,12 @@ that someone who was never mailed is only told of it if an admin mails everyone.
 - Proved: after a revision or an answer from the relay, the queue is asked for a job for whoever is due
   a mail and has none. A job can't end in success without offering the relay the mail that it finds due,
   addressed to that person alone. Each try gets the time that the SMTP client says it may need.
+- Proved: whatever the relay says in declining a mail, that try only ends the job if it's three days
+  old and the day's latest revision is too. The queue is told never to give up by itself.
 - Checked at run time, on every change: whoever is due a mail, or has one in flight, has exactly one
   job. The proofs can't see into the queue.
-- Only tested: that a mail that's due does go out, even through a slow relay, how long it's retried,
-  when a resend makes a revision, and which mails say CORRECTION.
+- Only tested: that a mail that's due does go out, even through a slow relay, that retries end after the
+  three days, which rows say `refused`, when a resend makes a revision, and which mails say CORRECTION.
 
 **Mailing everyone** (src/outbox.stet, src/delivery.stet, src/state.stet)
 - Proved: once a revision mails everyone, no earlier mail counts for any address on record for that day.
@@ -233,8 +243,9 @@ that someone who was never mailed is only told of it if an admin mails everyone.
 - Proved: a publish only succeeds with the latest draft number and revision. The day then has the
   draft's breakdown, and the draft is gone.
 - Proved: the preview leaves out nobody who has a call in the draft or would be mailed, and says
-  `maybe` for just those whom the sheet marks `still trying`. If nothing happens between it and the
-  publish, each `yes` is then due a mail about their call in the draft, and each `no` isn't due one.
+  `maybe` for just those whom the sheet marks `still trying`, refused or not. If nothing happens between
+  it and the publish, each `yes` is then due a mail about their call in the draft, and each `no` isn't
+  due one.
 - Proved: a draft's sheet has a row for each of its calls and for nobody else, marked `NOT PUBLISHED`.
 - Only tested: that the preview still holds when mail goes out before the publish, its names and order,
   and that it lists nobody else. Also If-Match, the list of drafts, and that a publish is all or nothing

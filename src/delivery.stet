@@ -9,6 +9,7 @@ pub data Mailed { letter: Letter, is_confirmed: Bool }
 // `in_flight` is saved before the relay can accept the mail, so a crash can't lead to a second
 // copy. `times_declined` lets `State.rules` tell a mail that was taken back from one that was lost.
 // A mail from before the revision `forgotten_before` may not be the last that the person got.
+// `was_refused` is only for the sheet to show, and has no bearing on who is mailed.
 pub type Delivery {
   pub readonly name: Text,
   pub readonly last: Mailed? = none,
@@ -17,6 +18,7 @@ pub type Delivery {
   pub readonly times_declined: Int = 0,
   has_been_corrected: Bool = false,
   pub readonly forgotten_before: Revision? = none,
+  pub readonly was_refused: Bool = false,
 }
   claim if @in_flight is some(letter) { letter.revision > (@last?.letter.revision else 0) }
   // A revision stays used up, unless the relay is known not to have taken its mail.
@@ -133,6 +135,9 @@ pub fn Delivery.take_back(edit self) {
 
   if @in_flight.take() is not none { @times_declined += 1 }
 }
+
+// Records whether the relay called the address or the mail bad, in a try that will be repeated.
+pub fn Delivery.set_refused(edit self, was_refused: Bool) { @was_refused = was_refused }
 
 // Stops trying to mail this revision. A later one is tried afresh.
 pub fn Delivery.give_up(edit self, revision: Revision) { @failed_revision = revision }

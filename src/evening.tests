@@ -127,7 +127,7 @@ fn only_the_latest_is_published(dee: TestClient) {
 const troubled: List<Text> = [
   "Ann: accepted",
   "Bo: NOT ACCEPTED: still trying",
-  "Di: NOT ACCEPTED: failed",
+  "Di: NOT ACCEPTED: refused, still trying",
 ]
 
 // Returns the ETag of draft 4.
@@ -140,10 +140,10 @@ fn preview_follows_troubled_mail(dee: TestClient) -> Text {
 
   expect dee.put(draft_path, at_docks()).int_at("draft") == 4
   etag = dee.get(draft_path).header("etag")
-  expect forecasts(dee) == ["Ann: no", "Bo: maybe", "Di: no"]
+  expect forecasts(dee) == ["Ann: no", "Bo: maybe", "Di: maybe"]
 
   expect dee.put(draft_path, at_docks().replace("Ann", "Anna")).int_at("draft") == 5
-  expect forecasts(dee) == ["Anna: no", "Bo: maybe", "Di: yes"]
+  expect forecasts(dee) == ["Anna: no", "Bo: maybe", "Di: maybe"]
   preview = dee.get(preview_path)
   expect preview.json_at("people.2.current") == preview.json_at("people.2.proposed")
   expect marks(dee) == troubled

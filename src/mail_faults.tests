@@ -5,8 +5,8 @@ import server/scenarios {
   send_sigterm, set_peer, start, wait, write_bytes,
 }
 import ./scenes {
-  admin, assistant_director, breakdown, day_path, mailed, marks, scene, sheet_path, subjects,
-  usual_day, with_relay_at, with_server,
+  admin, assistant_director, breakdown, day_path, mailed, marks, pass_three_days, scene, sheet_path,
+  subjects, usual_day, with_relay_at, with_server,
 }
 
 with scenarios
@@ -87,16 +87,17 @@ test "a shutdown waits for the relay's answer" {
   })
 }
 
-test "a refused mail is marked at once, and a deferred one after three days" {
+test "a refused mail is marked at once, and fails after three days, as a deferred one does" {
   is_refused = each(true, false)
   with_server(() => {
     (dee, since) = (day_mailed(), checkpoint())
     set_peer("smtp", :status(if is_refused { 550 } else { 451 }))
     _ = dee.put(day_path, bo_at(12))
     wait(2s)
-    if not is_refused {
-      expect bos_mark(dee) == "NOT ACCEPTED: still trying"
-      move_clock(72h)
+    for passed in [71h, 1h] {
+      expect bos_mark(dee)
+        == "NOT ACCEPTED: {if is_refused { "refused, " } else { "" }}still trying"
+      move_clock(passed)
       wait(6m)
     }
 
@@ -166,6 +167,7 @@ test "a resend is a new revision, for just those whose mail failed or wasn't con
     set_peer("smtp", if is_refused { :status(550) } else { :drop })
     _ = dee.put(day_path, bo_at(12))
     wait(2s)
+    if is_refused { pass_three_days() }
 
     set_peer("smtp", :ok)
     since = checkpoint()

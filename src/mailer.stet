@@ -28,6 +28,7 @@ pub fn Mailer.from_settings() -> Mailer {
 
 // How long a mail is retried. The queue itself never gives up, since the sheet wouldn't show that.
 const patience = 72h
+const longest_wait = 1m
 
 // Runs until the server stops.
 pub fn Mailer.run(self) {
@@ -36,7 +37,7 @@ pub fn Mailer.run(self) {
   claim before Queue.run(_, _, _, _, _, given) { given.give_up is :not_ever }
 
   options = jobs.Options {
-    waits: jobs.doubling(1s, 1m),
+    waits: jobs.doubling(1s, longest_wait),
     give_up: :not_ever,
     try_timeout: mail.try_timeout,
   }
@@ -68,7 +69,7 @@ fn Mailer.attempt(self, job: jobs.Job<Recipient>) -> Outcome {
   }
 
   // A revision is only freed, here or by `record`, once the relay has declined its mail.
-  claim before take_back(recipient) { recipient == job.value and was_declined() }
+  claim before take_back(recipient, _) { recipient == job.value and was_declined() }
   claim if succeeds and result is :failed(_) { was_declined() }
 
   // The outcome is the relay's answer, and no other revision is given up on.
@@ -101,11 +102,16 @@ fn Mailer.attempt(self, job: jobs.Job<Recipient>) -> Outcome {
   match verdict {
     :done(_) => :accepted
     :outcome_unknown(_) => :unknown
-    :give_up(reason, _) => give_up(letter, reason)
-    :retry(reason) | :busy(reason) => {
+    // `:give_up` is the relay calling the address or the mail bad, which may be a sending limit.
+    :retry(reason) | :busy(reason) | :give_up(reason, _) => {
       if has_waited_too_long(job) { return give_up(letter, reason) }
-      take_back(to)
-      fail reason
+      was_refused = verdict is :give_up(_, _)
+      take_back(to, was_refused)
+      if not was_refused { fail reason }
+
+      // The relay is working, and failing with `reason` would slow down everyone else's mail.
+      if not delivery.was_refused { logging.warn("will retry a mail", [("reason", "{reason}")]) }
+      fail jobs.again_in(longest_wait)
     }
   }
 }
@@ -195,11 +201,12 @@ fn put_in_flight(edit state: State, to: Recipient, letter: Letter) -> Bool {
 }
 
 // This is saved even during a shutdown, or the next try would take the mail as possibly sent.
-fn take_back(to: Recipient) {
+fn take_back(to: Recipient, was_refused: Bool) {
   tasks.uncanceled(5s, () => database.change(rules.no_caller(), (state, _) => {
     var delivery = state.delivery(to.date, to.email)
-    if delivery.in_flight is none { return }
+    if delivery.in_flight is none and delivery.was_refused == was_refused { return }
     delivery.take_back()
+    delivery.set_refused(was_refused)
     state.deliveries.put((to.date, to.email), delivery)
   }))
 }
@@ -231,6 +238,7 @@ fn record(edit state: State, edit tx: Tx, to: Recipient, outcome: Outcome) {
   }
 
   var delivery = state.delivery(to.date, to.email)
+  delivery.set_refused(false)
   match outcome {
     :not_due => {}
     :accepted => delivery.finish(is_confirmed: true)

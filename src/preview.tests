@@ -1,7 +1,7 @@
 import server/scenarios { PeerResponse, becomes_true, checkpoint, set_peer, wait }
 import ./scenes {
-  admin, breakdown, day_path, draft_path, forecasts, marks, preview_path, publish_draft, scene,
-  subjects, with_server,
+  admin, breakdown, day_path, draft_path, forecasts, marks, pass_three_days, preview_path,
+  publish_draft, scene, subjects, with_server,
 }
 
 with scenarios
@@ -39,6 +39,7 @@ test "someone whose mail failed or wasn't confirmed is mailed by any revision, a
     set_peer("smtp", trouble)
     _ = boss.put(day_path, in_pub("ann"))
     wait(5s)
+    if trouble is :status(_) { pass_three_days() }
 
     _ = boss.put(draft_path, in_pub("ann"))
     expect forecasts(boss) == ["Ann: no"]
@@ -89,7 +90,7 @@ table RelayState | response: PeerResponse {
 }
 
 type Action = revise(Plan) | resend | mail_everyone
-data Step { relay: RelayState, action: Action }
+data Step { relay: RelayState, action: Action, lasts_three_days: Bool }
 type Steps = List<Step> where it.size <= 3
 
 // The relay is as `meanwhile` has it between the preview and the publish.
@@ -111,6 +112,7 @@ test "whatever was mailed before, publishing mails each `yes` the call shown, an
       }
 
       wait(5s)
+      if step.lasts_three_days { pass_three_days() }
     }
 
     (since, preview) = (checkpoint(), boss.get(preview_path))

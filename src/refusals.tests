@@ -1,7 +1,11 @@
 // What happens to a mail that the relay refuses.
-import server/scenarios { checkpoint, close, listen_at, move_clock, set_peer, wait, write_bytes }
+import server/scenarios {
+  Behavior, PeerResponse, becomes_true, checkpoint, close, listen_at, move_clock, power_loss,
+  set_peer, set_peer_behavior, start, wait, write_bytes,
+}
 import ./scenes {
-  admin, breakdown, day_path, mailed, marks, scene, subjects, with_relay_at, with_server,
+  admin, breakdown, day_path, draft_path, forecasts, mailed, marks, scene, subjects, with_relay_at,
+  with_server,
 }
 
 with scenarios
@@ -70,5 +74,69 @@ test "every refusal, at any step, is retried for three days, and the mail then g
 
     expect play_relay(conversation).contains("Subject: Shoot of Tue 2 Mar 2027, revision 1:")
     expect marks(boss) == ["Ann: accepted"] and play_relay(conversation[..1]) == ""
+  })
+}
+
+const refused_mark = "Ann: NOT ACCEPTED: refused, still trying"
+
+test "the mark follows the latest try, and counts as still trying" {
+  trouble = each(PeerResponse.status(451), PeerResponse.down)
+  with_server(() => {
+    boss = admin()
+    set_peer("smtp", :status(550))
+    for path in [day_path, draft_path] { _ = boss.put(path, in_pub("ann")) }
+    wait(2s)
+    expect marks(boss) == [refused_mark] and forecasts(boss) == ["Ann: maybe"]
+    expect boss.post("{day_path}/resend", "").int_at("revision") == 1
+
+    // A typo stays in sight while the day is revised.
+    expect boss.put(day_path, in_pub("ann").replace("Pub", "Cafe")).int_at("revision") == 2
+    power_loss()
+    start([])
+    expect marks(boss) == [refused_mark]
+
+    set_peer("smtp", trouble)
+    wait(2m)
+    expect marks(boss) == ["Ann: NOT ACCEPTED: still trying"]
+    set_peer("smtp", :status(550))
+    wait(2m)
+    expect marks(boss) == [refused_mark]
+  })
+}
+
+test "a refused address that's corrected leaves the sheet, and isn't tried again" {
+  with_server(() => {
+    (boss, since) = (admin(), checkpoint())
+    set_peer("smtp", :status(550))
+    _ = boss.put(day_path, in_pub("ann").replace("ann@", "anm@"))
+    wait(2s)
+
+    set_peer("smtp", :ok)
+    _ = boss.put(day_path, in_pub("ann"))
+    wait(2m)
+    expect mailed(since) == ["ann"] and marks(boss) == ["Ann: accepted"]
+
+    // If it's called again, its new mail isn't marked by the old one's refusal.
+    set_peer("smtp", :slow(20s))
+    _ = boss.put(day_path, in_pub("ann cy").replace("cy@", "anm@"))
+    wait(2s)
+    expect marks(boss) == ["Ann: accepted", "Cy: NOT ACCEPTED: still trying"]
+  })
+}
+
+test "whatever fails while a mail is refused, it goes once when the relay recovers" {
+  set_time_limit(5m)
+  with_server(() => {
+    (boss, since) = (admin(), checkpoint())
+    set_peer_behavior("smtp", Behavior { response: :status(550), path: "ann@example.com" })
+    simulate(() => {
+      _ = boss.put(day_path, in_pub("ann"))
+      wait(2s)
+    })
+
+    expect boss.put(day_path, in_pub("ann")).int_at("revision") == 1
+    expect becomes_true(20m, () => marks(boss) == [refused_mark])
+    set_peer("smtp", :ok)
+    expect becomes_true(2m, () => marks(boss) == ["Ann: accepted"]) and mailed(since) == ["ann"]
   })
 }

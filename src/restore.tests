@@ -4,7 +4,8 @@ import server/scenarios {
   send_sigterm, set_peer, set_peer_behavior, start, wait,
 }
 import ./scenes {
-  admin, assistant_director, breakdown, day_path, mailed, marks, scene, subjects, with_server,
+  admin, assistant_director, breakdown, day_path, mailed, marks, pass_three_days, scene, subjects,
+  with_server,
 }
 
 with scenarios
@@ -137,6 +138,7 @@ test "a mail to everyone that fails or isn't confirmed is marked, and goes with 
     set_peer("smtp", response(trouble))
     _ = boss.post(everyone_path, "")
     wait(2m)
+    if trouble is :refusing { pass_three_days() }
     expect marks(boss) == ["Ann", "Bo", "Cy"].map(name => "{name}: NOT ACCEPTED: {mark}")
 
     set_peer("smtp", :ok)
@@ -177,7 +179,7 @@ const cast: List<Text> = ["ann", "bo", "cy"]
 
 data Plan { is_early: Bool, needs: [Bool; 3] }
 type RelayState = working | down | refusing | silent
-type Step = revise(Plan) | relay(RelayState) | back_up | restore
+type Step = revise(Plan) | relay(RelayState) | three_days | back_up | restore
 type Steps = List<Step> where it.size <= 6
 
 // What the server's files should say: the latest plan, and who has ever been called.
@@ -221,6 +223,7 @@ test "whatever was mailed or forgotten, mailing everyone tells each what the she
       match step {
         :revise(plan) => revise(boss, edit memory, plan)
         :relay(state) => set_peer("smtp", response(state), optional: true)
+        :three_days => pass_three_days()
         :back_up => {
           with_files(files => { backup = copy files })
           backed_up = memory
@@ -237,7 +240,10 @@ test "whatever was mailed or forgotten, mailing everyone tells each what the she
     since = checkpoint()
     revision = boss.post(everyone_path, "").int_at("revision")
     expect marks(boss).size == memory.called.size
-    expect marks(boss).all(mark => mark.ends_with("NOT ACCEPTED: still trying"))
+    expect marks(boss).all(mark => {
+      mark.ends_with("NOT ACCEPTED: still trying")
+        or steps.has(:relay(:refusing)) and mark.ends_with("NOT ACCEPTED: refused, still trying")
+    })
 
     set_peer("smtp", :ok)
     expect becomes_true(10m, () => marks(boss).all(mark => mark.ends_with(": accepted")))

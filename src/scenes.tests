@@ -2,7 +2,7 @@
 import csv
 import json
 import server/scenarios {
-  Checkpoint, Reply, TestClient, anonymous, as_user, mail_relay_address, wait,
+  Checkpoint, Reply, TestClient, anonymous, as_user, mail_relay_address, move_clock, wait,
 }
 import ./main
 
@@ -79,6 +79,12 @@ pub fn publish_draft(client: TestClient, draft: Int, revision: Int) -> Reply {
 pub fn mailed(since: Checkpoint) -> List<Text> {
   wait(5s)
   since.outgoing_calls("MAIL").map(mail => copy mail.text.trim_prefix("MAIL ").cut('@').0).sorted()
+}
+
+// Each mail that's waiting has one more try, and fails if the relay doesn't take it.
+pub fn pass_three_days() {
+  move_clock(72h)
+  wait(6m)
 }
 
 pub fn subjects(since: Checkpoint, name: Str) -> List<Text> {

@@ -65,7 +65,7 @@ class Conversation(socketserver.StreamRequestHandler):
                 self.say("530 5.7.0 log in first")
             elif line.startswith("RCPT"):
                 self.address = re.search("<(.*)>", line)[1]
-                self.say("250 ok")
+                self.say(relay.address_replies.get(self.address, "250 ok"))
             elif line.startswith("DATA"):
                 self.say("354 go ahead")
                 self.take_mail()
@@ -84,6 +84,8 @@ class Conversation(socketserver.StreamRequestHandler):
         if self.address in self.server.to_defer:
             self.server.to_defer.remove(self.address)
             return self.say("421 4.3.2 try again")
+        if refusal := self.server.last_line_replies.get(self.address):
+            return self.say(refusal)
         revision = int(re.search(r"This is revision (\d+)", text)[1])
         body = message_from_string(text).get_payload(decode=True)
         self.server.texts[self.address] = body.decode()
@@ -104,6 +106,8 @@ class Relay(socketserver.ThreadingTCPServer):
         self.offers_tls = True
         self.delay = 0  # seconds before each reply
         self.to_defer = set()  # addresses whose next mail is deferred, after its last line
+        self.address_replies = {}  # how it refuses each of these addresses
+        self.last_line_replies = {}  # the same, but only after the mail's last line
         self.accepted = []  # (address, revision) for each mail that it took
         self.texts = {}  # the last mail that it took for each address
         self.logins_tried = []
