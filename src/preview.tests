@@ -147,3 +147,22 @@ test "whatever was mailed before, publishing mails each `yes` the call shown, an
     for name in unlisted { expect subjects(since, name).is_empty() }
   })
 }
+
+fn pub_then(location: Str, start: Str) -> Text {
+  breakdown([
+    scene("7", "2027-03-02T09:30", "Pub", "ann bo"),
+    scene("8", "2027-03-02T{start}", location, "ann"),
+  ])
+}
+
+test "a preview warns of a direct save, even one that changed no call" {
+  with_server(() => {
+    boss = admin()
+    _ = boss.put(day_path, pub_then("Docks", "14:00"))
+    _ = boss.put(draft_path, pub_then("Docks", "15:00"))
+    _ = boss.put(day_path, pub_then("Castle", "12:00"))
+    wait(5s)
+    expect forecasts(boss) == ["Ann: no", "Bo: no"]
+    expect boss.get(preview_path).json_at("day_changed") == "true"
+  })
+}
