@@ -1,4 +1,4 @@
-import server/scenarios { PeerResponse, becomes_true, checkpoint, set_peer, wait }
+import server/scenarios { PeerResponse, becomes_true, checkpoint, set_peer, start, wait }
 import ./scenes {
   admin, breakdown, day_path, draft_path, forecasts, marks, pass_three_days, preview_path,
   publish_draft, scene, subjects, with_server,
@@ -164,5 +164,45 @@ test "a preview warns of a direct save, even one that changed no call" {
     wait(5s)
     expect forecasts(boss) == ["Ann: no", "Bo: no"]
     expect boss.get(preview_path).json_at("day_changed") == "true"
+  })
+}
+
+type Place = docks | castle | park
+type Edit = save_day(Place) | save_draft(Place) | discard | publish | mail_everyone | restart
+type Edits = List<Edit> where it.size <= 10
+
+test "whatever is saved, a preview says if the day isn't as it was when the draft was begun" (
+  edits: Edits,
+) {
+  set_time_limit(5m)
+  with_server(() => {
+    boss = admin()
+    var day: Place? = none, draft: Place? = none, day_at_first: Place? = none
+    for step in edits {
+      match step {
+        :save_day(place) => {
+          _ = boss.put(day_path, pub_then(place.name, "14:00"))
+          day = place
+        }
+        :save_draft(place) => {
+          _ = boss.put(draft_path, pub_then(place.name, "14:00"))
+          if draft is none { day_at_first = day }
+          draft = place
+        }
+        :discard => if draft.take() is not none { _ = boss.delete(draft_path) }
+        :publish => if draft.take() is some(place) {
+          seen = boss.get(preview_path)
+          expect publish_draft(boss, seen.int_at("draft"), seen.int_at("revision")).status()
+            == if day is none { 201 } else { 200 }
+          day = place
+        }
+        :mail_everyone => { _ = boss.post("{day_path}/mail-everyone", "") }
+        :restart => start([])
+      }
+
+      if draft is not none {
+        expect boss.get(preview_path).json_at("day_changed") == "{day != day_at_first}"
+      }
+    }
   })
 }
