@@ -24,6 +24,8 @@
 16. The times in a mail or on a sheet are those of the revision or draft that it names.
 17. A printed mail never stands in for a real one, except in data that's older than this rule.
 18. No refusal ends my mail's retries before its three days are up.
+19. A preview says `day_changed` just when the day was created, or its breakdown differs, since the draft
+    was begun. A draft that's older than this rule says false, even once it's saved again.
 
 ## Other rules
 

@@ -104,7 +104,7 @@ Have the office check its sheet, and then preview who would be mailed what.
 
 The preview has each person's call now and in the draft:
 
-    {"date":"2027-03-03","draft":1,"revision":0,"people":[
+    {"date":"2027-03-03","draft":1,"revision":0,"day_changed":false,"people":[
       {"email":"ann@example.com","name":"Ann","current":null,
        "proposed":{"time":"2027-03-03T08:00+01:00","location":"Pub","scenes":["7"]},"mail":"yes"}]}
 
@@ -112,6 +112,11 @@ The preview has each person's call now and in the draft:
 someone whose mail failed or wasn't confirmed, even with the same call. It's `maybe` while the sheet
 marks them `still trying` or `refused, still trying`, since it then depends on whether that mail gets
 through first.
+
+`day_changed` is true if the day's breakdown differs from when the draft was begun, or the day has been
+created since. Then compare the day with the draft, by `GET /days/:date` and `GET /days/:date/draft`.
+Publishing replaces the whole day, so it can undo a colleague's save even if every call is the same. A
+draft is begun by a save when its date has none, so saving it again doesn't clear the warning.
 
 Publish with the preview's `draft` and `revision`. The mail goes out, and the draft is gone.
 
@@ -139,7 +144,7 @@ The roles are `office`, `assistant_director` and `admin`, and each includes thos
 | `DELETE /days/:date/draft` | assistant_director | Discards the draft |
 | `GET /drafts` | office | Lists the dates that have a draft, and its number |
 | `GET /days/:date/draft` | office | The draft, in the form that `PUT` takes, with its `ETag` |
-| `GET /days/:date/draft/preview` | office | Everyone who has a call in the draft or is on the day's sheet, by address, with both calls and whether they'd be mailed |
+| `GET /days/:date/draft/preview` | office | Everyone who has a call in the draft or is on the day's sheet, by address, with both calls and whether they'd be mailed. Also whether the day has changed since the draft was begun |
 | `GET /days/:date/draft/sheet.csv` | office | The draft's calls as a sheet, marked `DRAFT` and `NOT PUBLISHED` |
 | `POST /login` | anyone | Takes `name` and `password`, and gives a `token` |
 | `POST /logout`, `POST /password` | office | The second takes `old_password` and `new_password` |
@@ -246,6 +251,9 @@ that someone who was never mailed is only told of it if an admin mails everyone.
   `maybe` for just those whom the sheet marks `still trying`, refused or not. If nothing happens between
   it and the publish, each `yes` is then due a mail about their call in the draft, and each `no` isn't
   due one.
+- Proved for every route and job: a new draft records the day's breakdown, or that there's no day, and
+  keeps that when it's saved again. The preview's `day_changed` is true just when the day differs from
+  that record. A draft from before there were such records says false.
 - Proved: a draft's sheet has a row for each of its calls and for nobody else, marked `NOT PUBLISHED`.
 - Only tested: that the preview still holds when mail goes out before the publish, its names and order,
   and that it lists nobody else. Also If-Match, the list of drafts, and that a publish is all or nothing

@@ -5,7 +5,7 @@ import server/saved_state { Tx }
 import ./access { Role }
 import ./breakdown { Email }
 import ./day { Day }
-import ./draft { Draft, DraftNumber }
+import ./draft { Draft, DraftNumber, Origin }
 import ./outbox
 import ./preview
 import ./state { State }
@@ -19,8 +19,11 @@ pub fn save(edit state: State, tx: Tx, date: Date, take day: Day) -> DraftNumber
 
   check_role(tx)
   number = (state.last_draft_numbers.get(date) else 0) + 1
+  origin = state.drafts.read(date, draft => copy draft.origin)
+    else state.days.read(date, latest => Origin.day(latest.breakdown))
+    else :no_day
   state.last_draft_numbers.put(date, number)
-  state.drafts.put(date, Draft { number, day })
+  state.drafts.put(date, Draft { number, day, origin })
   number
 }
 

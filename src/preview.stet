@@ -13,7 +13,7 @@ pub type Mail = yes | no | maybe
 
 pub data ShownCall { time: Text, location: Text, scenes: List<Text> }
 pub data Entry { email: Email, name: Text, current: ShownCall?, proposed: ShownCall?, mail: Mail }
-pub data Preview { date: Date, draft: Int, revision: Int, people: List<Entry> }
+pub data Preview { date: Date, draft: Int, revision: Int, day_changed: Bool, people: List<Entry> }
 
 pub Entry is Json { writes_null = true }
 pub Preview is Json
@@ -39,6 +39,10 @@ pub fn of_draft(state: State, date: Date) -> Preview {
   claim if succeeds {
     state.drafts.row(date)?.number == result.draft
       and result.revision == (state.days.row(date)?.revision else 0)
+  }
+
+  claim if succeeds and state.drafts.row(date)?.origin is some(origin) {
+    result.day_changed == (origin is not :unknown and not state.has_day_as(date, origin))
   }
 
   claim if succeeds {
@@ -89,7 +93,13 @@ pub fn of_draft(state: State, date: Date) -> Preview {
     })
   }
 
-  Preview { date, draft: draft.number, revision: state.revision(date), people }
+  Preview {
+    date,
+    draft: draft.number,
+    revision: state.revision(date),
+    day_changed: draft.has_day_changed(latest),
+    people,
+  }
 }
 
 // Returns everyone who has a call in the draft or is on the day's sheet, in order.

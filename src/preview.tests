@@ -1,4 +1,6 @@
 import server/scenarios { PeerResponse, becomes_true, checkpoint, set_peer, start, wait }
+import ./breakdown_form { BreakdownForm }
+import ./draft { Draft }
 import ./scenes {
   admin, breakdown, day_path, draft_path, forecasts, marks, pass_three_days, preview_path,
   publish_draft, scene, subjects, with_server,
@@ -28,7 +30,9 @@ test "a preview has both calls of all who are in the draft or on the sheet, by a
       `{"email":"cy@example.com","name":"Cy","current":` + call + `,"proposed":null`,
     ].map(entry => entry + `,"mail":"yes"}`)
     expect boss.get(preview_path).body
-      == `{"date":"2027-03-02","draft":1,"revision":1,"people":[` + people.join(",") + "]}"
+      == `{"date":"2027-03-02","draft":1,"revision":1,"day_changed":false,"people":[`
+        + people.join(",")
+        + "]}"
   })
 }
 
@@ -205,4 +209,13 @@ test "whatever is saved, a preview says if the day isn't as it was when the draf
       }
     }
   })
+}
+
+test "a draft from an older release never says that the day has changed" {
+  date = Date { year: 2027, month: 3, day: 2 }
+  day = Day(json.decode<BreakdownForm>(in_pub("ann")).read(date))
+  var state = State {}
+  state.drafts.put(date, Draft { number: 1, day })
+  if each(false, true) { state.days.put(date, day) }
+  expect not of_draft(state, date).day_changed
 }

@@ -6,7 +6,7 @@ import ./access { Role }
 import ./breakdown { Email }
 import ./day { Day, Letter, Revision }
 import ./delivery { Delivery, Mailed }
-import ./draft { Draft, DraftNumber }
+import ./draft { Draft, DraftNumber, Origin }
 import ./outbox { Recipient }
 import ./trial { Purpose }
 
@@ -27,6 +27,13 @@ pub const database = saved_state.Database<State>.new()
 
 // Returns the day's latest revision, or 0 if the date has no day.
 pub fn State.revision(self, date: Date) -> Int { @days.read(date, day => day.revision) else 0 }
+
+// Returns whether a draft that was begun now would have this origin. The preview's claim
+// checks `Draft.has_day_changed` against this, so neither calls the other.
+pub fn State.has_day_as(self, date: Date, origin: Origin) -> Bool {
+  @days.read(date, day => origin is :day(breakdown) and breakdown == day.breakdown)
+    else (origin is :no_day)
+}
 
 // Returns what the day's latest revision has to say to this person.
 pub fn State.latest_letter(self, date: Date, email: Email) -> Letter {
@@ -118,6 +125,19 @@ pub State is saved_state.Stored {
     kept_only_published =
       tx.keeps_rule("a draft only changes with its day by being published", only_published)
     proved require kept_only_published
+
+    // Otherwise saving a draft again could hide a colleague's save from the preview.
+    origin_stays = drafts.all_changes(before.drafts, (date, old_draft, new_draft) => {
+      origin = new_draft?.origin else return true
+      if old_draft is some(earlier) {
+        origin == earlier.origin
+      } else {
+        before.has_day_as(date, origin)
+      }
+    })
+
+    kept_origin_stays = tx.keeps_rule("a draft remembers the day as it was at first", origin_stays)
+    proved require kept_origin_stays
 
     remembered = deliveries.all_changes(before.deliveries, (_, old_row, new_row) => {
       new_row is some(row)

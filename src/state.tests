@@ -254,3 +254,20 @@ test "data only gets its purpose once, before any day" {
   saved_state.run_rules(before, after, edit tx)
   expect (tx.broken_rule is none) == (was is none and (now is none or not has_day))
 }
+
+test "a draft remembers the day as it was at first" {
+  rule = "a draft remembers the day as it was at first"
+  origin = each(Origin.unknown, Origin.no_day, Origin.day(empty_day(2).breakdown))
+
+  // The draft that's saved again is from an older release, and the other date has no day.
+  expect broken_with_draft(state => {
+    state.drafts.put(date, Draft { number: 3, day: empty_day(1), origin })
+    state.last_draft_numbers.put(date, 3)
+  }) == if origin is :unknown { "" } else { rule }
+
+  other = Date { ..date, day: 3 }
+  expect broken_with_draft(state => {
+    state.drafts.put(other, Draft { number: 1, day: empty_day(1), origin })
+    state.last_draft_numbers.put(other, 1)
+  }) == if origin is :no_day { "" } else { rule }
+}
