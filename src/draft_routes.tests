@@ -120,3 +120,13 @@ test "the office reads a draft but can't change it, and a stranger can do neithe
     }
   })
 }
+
+test "a discard that names an earlier draft leaves a colleague's" {
+  with_server(() => {
+    dee = assistant_director("dee")
+    _ = dee.put(draft_path, usual_day())
+    careful = dee.with_header("if-match", dee.get(draft_path).header("etag"))
+    _ = admin().put(draft_path, usual_day().replace("Pub", "Cafe"))
+    expect careful.delete(draft_path).status() == 412 and dee.get(draft_path).contains("Cafe")
+  })
+}
