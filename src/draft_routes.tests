@@ -130,3 +130,58 @@ test "a discard that names an earlier draft leaves a colleague's" {
     expect careful.delete(draft_path).status() == 412 and dee.get(draft_path).contains("Cafe")
   })
 }
+
+test "If-Match lets a save or a discard take away just a draft that it names" {
+  set_time_limit(5m)
+  (latest, discards) = (each(0..=3), each(false, true))
+  (tags, matches) = each(
+    (`"draft-1"`, latest == 1),
+    (`"draft-2"`, latest == 2),
+    (`"draft-3", "draft-1"`, latest is 1 | 3),
+    ("*", latest > 0),
+    (`W/"draft-1"`, false),
+    (`"1"`, false),
+    ("draft-1", false),
+    (" ", false),  // The test client would leave out an empty one.
+  )
+  with_server(() => {
+    boss = admin()
+    _ = boss.put(day_path, usual_day())
+    for _ in 0..latest { _ = boss.put(draft_path, usual_day()) }
+    listed = boss.get("/drafts").body
+
+    careful = boss.with_header("if-match", tags)
+    if discards {
+      expect careful.delete(draft_path).status()
+        == if matches { 204 } else if latest == 0 { 404 } else { 412 }
+    } else {
+      expect careful.put(draft_path, usual_day()).status() == if matches { 200 } else { 412 }
+    }
+
+    expect (boss.get("/drafts").body != listed) == matches
+  })
+}
+
+test "a discard with If-Match that races a save never removes what was saved" {
+  with_server(() => {
+    (dee, boss) = (assistant_director("dee"), admin())
+    _ = dee.put(draft_path, usual_day())
+    careful = dee.with_header("if-match", `"draft-1"`)
+    statuses = simulate(only: [], () => tasks.map_index(2, i => {
+      (if i == 0 { careful.delete(draft_path) } else { boss.put(draft_path, usual_day()) }).status()
+    }))
+
+    expect statuses is [204 | 412, 200] and dee.get(draft_path).header("etag") == `"draft-2"`
+  })
+}
+
+test "without If-Match, a discard takes any draft, whatever other conditions it has" {
+  (name, value) = each(("if-none-match", "*"), ("if-unmodified-since", "never"))
+  with_server(() => {
+    boss = admin()
+    _ = boss.put(draft_path, usual_day())
+    for status in [204, 404] {
+      expect boss.with_header(name, value).delete(draft_path).status() == status
+    }
+  })
+}
