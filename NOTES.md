@@ -26,6 +26,7 @@
 18. No refusal ends my mail's retries before its three days are up.
 19. A preview says `day_changed` just when the day was created, or its breakdown differs, since the draft
     was begun. A draft that's older than this rule says false, even once it's saved again.
+20. Discarding with If-Match never removes a draft that it doesn't match.
 
 ## Other rules
 
@@ -73,7 +74,8 @@
 - A date has at most one draft, which everyone shares. Saving the day directly, resending and mailing
   everyone neither use nor change it. So publishing it replaces whatever was saved directly meanwhile.
 - Every save of a draft takes the next number, even if nothing in it changed. A refused one takes none.
-- A draft's ETag never matches a day's. Only saving a draft looks at If-Match, and discarding doesn't.
+- A draft's ETag never matches a day's. If there's no draft, a save with If-Match gets 412, and a
+  discard 404. Publishing goes by its two numbers, and doesn't look at If-Match.
 - A draft's calls are worked out when it's saved, so newer time zone data can't change what's published.
 - A draft's addresses count toward the 5,000 only when it's published. One that would pass the limit
   is saved and previewed as usual, and publishing it gets 409.

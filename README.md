@@ -141,7 +141,7 @@ The roles are `office`, `assistant_director` and `admin`, and each includes thos
 | `GET /days/:date/sheet.csv` | office | The latest sheet |
 | `PUT /days/:date/draft` | assistant_director | Saves or replaces the date's draft, with the same body and checks as a day. With `If-Match`, gets 412 if the draft has changed since |
 | `POST /days/:date/draft/publish` | assistant_director | Takes the preview's `draft` and `revision`, and gets 412 unless both are the latest. Then does and replies as saving that breakdown would, and removes the draft |
-| `DELETE /days/:date/draft` | assistant_director | Discards the draft |
+| `DELETE /days/:date/draft` | assistant_director | Discards the draft. With `If-Match`, gets 412 and keeps the draft if it has changed since |
 | `GET /drafts` | office | Lists the dates that have a draft, and its number |
 | `GET /days/:date/draft` | office | The draft, in the form that `PUT` takes, with its `ETag` |
 | `GET /days/:date/draft/preview` | office | Everyone who has a call in the draft or is on the day's sheet, by address, with both calls and whether they'd be mailed. Also whether the day has changed since the draft was begun |

@@ -12,7 +12,7 @@ import ./draft { DraftNumber }
 import ./drafts
 import ./preview
 import ./sheet
-import ./state { database }
+import ./state { State, database }
 
 pub fn add_routes(edit router: http.Router<Text>) {
   // Every route about drafts is for the production's accounts.
@@ -59,6 +59,13 @@ fn download(_: SignedIn<Text>, request: Request, date: Date) -> Response {
 // The prefix keeps a day's ETag from passing for a draft's, and a draft's for a day's.
 fn version(number: DraftNumber) -> http.Version { http.Version { tag: "draft-{number}" } }
 
+fn check_version(request: Request, state: State, date: Date) {
+  latest = state.drafts.read(date, draft => version(draft.number))
+  if request.check_preconditions(latest) is :precondition_failed {
+    fail error.new(412, "someone else has changed the draft", code: "stale_draft")
+  }
+}
+
 fn save(
   director: AssistantDirector,
   request: Request,
@@ -75,17 +82,16 @@ fn save(
 
   edited = request.compute(() => Day(form.read(date)))
   database.write(request, director.caller, (state, tx) => {
-    latest = state.drafts.read(date, draft => version(draft.number))
-    if request.check_preconditions(latest) is :precondition_failed {
-      fail error.new(412, "someone else has changed the draft", code: "stale_draft")
-    }
-
+    check_version(request, state, date)
     http.json_of(200, DraftSummary { date, draft: drafts.save(edit state, tx, date, edited) })
   })
 }
 
 fn discard(director: AssistantDirector, request: Request, date: Date) -> Response {
+  has_if_match = request.header_bytes("if-match") is not none
   database.write(request, director.caller, (state, tx) => {
+    // With no draft it's a 404, whatever If-Match says.
+    if has_if_match and state.drafts.has(date) { check_version(request, state, date) }
     drafts.discard(edit state, tx, date)
     http.empty(204)
   })
