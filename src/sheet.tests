@@ -92,3 +92,17 @@ test "a draft's rows are in the order that the day's will be, even where times a
     }
   })
 }
+
+test "an ordinary list of scenes has no apostrophe on either sheet" {
+  with_server(() => {
+    dee = assistant_director("dee")
+    for path in [day_path, draft_path] {
+      _ = dee.put(path, breakdown([
+        scene("7", "2027-03-02T09:30", "Pub", "ann bo"),
+        scene("8", "2027-03-02T14:00", "Docks", "ann"),
+      ]))
+      expect csv.rows(dee.get("{path}/sheet.csv").body, ',')[1..].map(row => copy row[8])
+        == ["Sc. 7, 8", "Sc. 7"]
+    }
+  })
+}
