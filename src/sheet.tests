@@ -1,4 +1,7 @@
+import json
 import server/scenarios { anonymous, set_peer, wait }
+import ./breakdown_form { BreakdownForm }
+import ./local_time { LocalTime }
 import ./scenes {
   add_account, assistant_director, breakdown, day_path, draft_path, marks, publish_draft, scene,
   sheet_path, usual_day, with_server,
@@ -105,4 +108,38 @@ test "an ordinary list of scenes has no apostrophe on either sheet" {
         == ["Sc. 7, 8", "Sc. 7"]
     }
   })
+}
+
+// Returns the cell that a sheet has for these scenes.
+fn cell_for(scenes: [Text]) -> Text {
+  date = Date { year: 2027, month: 3, day: 2 }
+  day = Day(json.decode<BreakdownForm>(breakdown([])).read(date))
+  call = Call { time: LocalTime { at: Moment.epoch(), utc_offset: 0 }, location: "Pub", scenes }
+  line = Line { name: "Ann", email: "ann@example.com", call, status: none }
+  var sheet = write(date, "1", day, [line])
+  copy csv.rows(sheet.take_text(), ',')[1][8]
+}
+
+// Together, these make what a spreadsheet takes for a number, a date, a time or a truth value.
+const pieces: List<Text> = [
+  "0", "7", "12", "3-4", "/4", ".5", ":30", "1 1", "E5", "%", "A", "Mar", "true",
+]
+
+type Piece = Int where 0 <= it < pieces.size
+type Number = List<Piece> where 1 <= it.size <= 4
+type Numbers = List<Number> where 1 <= it.size <= 6
+
+test "whatever scenes' numbers look like, their cell is plain words that list them" (
+  drawn: Numbers,
+) {
+  numbers = drawn.map(number => number.map(i => pieces[i]).join(""))
+  expect cell_for(numbers) == "Sc. {numbers.join(", ")}"
+}
+
+test "no part of a cell of scenes runs as a formula, even if it's split at another separator" {
+  formula = "{each("=", "+", "-", "@")}SUM(A1)"
+  expect cell_for([formula]) == "Sc. {formula}"
+  for part in cell_for(["7", formula, "8;{formula}", "9,{formula}"]).split_in(ascii_set(",;")) {
+    expect not part.starts_with(formula)
+  }
 }
