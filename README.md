@@ -151,6 +151,9 @@ The roles are `office`, `assistant_director` and `admin`, and each includes thos
 | `GET /accounts` | admin | Lists every account's `name` and `role`, by name, ignoring ASCII case. Removing an admin doesn't remove the accounts that they added, so look here afterwards |
 | `POST /accounts`, `DELETE /accounts/:name` | admin | The first takes `name`, `password` and `role`. The second removes any account but your own, even another admin's |
 
+On both sheets, a Scenes cell is like `Sc. 7, 8`, so that a spreadsheet takes it for text. It's empty
+for someone with no call.
+
 The sheet's Mail column says `accepted` once the relay has accepted a mail with that person's current
 call. Until then it says `NOT ACCEPTED`, and why:
 

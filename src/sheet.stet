@@ -160,7 +160,10 @@ fn cells(date: Date, revision: Str, line: Line, times: Times?) -> List<Text> {
 
 fn call_cells(call: Call?) -> List<Text> {
   Call { time: when, location, scenes } = call else return ["", "no call", "", "", ""]
-  ["{when.date()}", when.format("%R"), when.format("UTC%:z"), location, scenes.join(", ")]
+
+  // Without the label, a list such as 7, 8 would need an apostrophe so as not to pass for a number.
+  listed = "Sc. {scenes.join(", ")}"
+  ["{when.date()}", when.format("%R"), when.format("UTC%:z"), location, listed]
 }
 
 fn time_cells(times: Times?) -> List<Text> {
@@ -185,7 +188,7 @@ fn write(date: Date, revision: Str, day: Day, lines: [Line]) -> csv.Writer {
     }
   }
 
-  // Locations and scenes are words, or a spreadsheet would take scene 3-4 for a date.
+  // These columns are words, or a spreadsheet would take a location such as 3-4 for a date.
   var sheet = csv.Writer.for_people(
     ',',
     header.map(name => if name is "Name" | "Location" | "Scenes" { :words } else { :general }),

@@ -26,11 +26,11 @@ test "the office downloads the latest revision of a night shoot" {
     expect csv.rows(download.body, ',').map(row => row.join("|")) == [
       "Shoot date|Revision|Name|Email|Call date|Call time|Zone|Location|Scenes|Mail"
         + "|Makeup|Wardrobe|On set",
-      "2027-03-02|2|Ann|ann@example.com|2027-03-02|23:00|UTC+01:00|'=Docks|'3-4|accepted"
+      "2027-03-02|2|Ann|ann@example.com|2027-03-02|23:00|UTC+01:00|'=Docks|Sc. 3-4|accepted"
         + "|2027-03-02T23:00+01:00|2027-03-03T00:00+01:00|2027-03-03T00:30+01:00",
-      "2027-03-02|2|Cy|cy@example.com|2027-03-03|00:30|UTC+01:00|'=Docks|'3-4, 5|accepted"
+      "2027-03-02|2|Cy|cy@example.com|2027-03-03|00:30|UTC+01:00|'=Docks|Sc. 3-4, 5|accepted"
         + "|||2027-03-03T00:30+01:00",
-      "2027-03-02|2|Bo|bo@example.com|2027-03-03|01:45|UTC+01:00|Pub, upstairs|5|accepted"
+      "2027-03-02|2|Bo|bo@example.com|2027-03-03|01:45|UTC+01:00|Pub, upstairs|Sc. 5|accepted"
         + "||2027-03-03T01:45+01:00|2027-03-03T02:00+01:00",
     ]
   })
@@ -73,10 +73,10 @@ test "a draft's sheet has a row for each of its calls, and leaves the day's shee
     expect csv.rows(download.body, ',').map(row => row.join("|")) == [
       "Shoot date|Revision|Name|Email|Call date|Call time|Zone|Location|Scenes|Mail"
         + "|Makeup|Wardrobe|On set",
-      "2027-03-02|DRAFT 2|Ann|ann@example.com|2027-03-02|23:00|UTC+01:00|'=Docks|'3-4|NOT PUBLISHED"
-        + "|2027-03-02T23:00+01:00|2027-03-03T00:00+01:00|2027-03-03T00:30+01:00",
-      "2027-03-02|DRAFT 2|Cy|cy@example.com|2027-03-03|00:30|UTC+01:00|'=Docks|'3-4|NOT PUBLISHED"
-        + "|||2027-03-03T00:30+01:00",
+      "2027-03-02|DRAFT 2|Ann|ann@example.com|2027-03-02|23:00|UTC+01:00|'=Docks|Sc. 3-4"
+        + "|NOT PUBLISHED|2027-03-02T23:00+01:00|2027-03-03T00:00+01:00|2027-03-03T00:30+01:00",
+      "2027-03-02|DRAFT 2|Cy|cy@example.com|2027-03-03|00:30|UTC+01:00|'=Docks|Sc. 3-4"
+        + "|NOT PUBLISHED|||2027-03-03T00:30+01:00",
     ]
     expect office.get(sheet_path).body == days_sheet
   })
