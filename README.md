@@ -303,6 +303,7 @@ that someone who was never mailed is only told of it if an admin mails everyone.
   stranger can't tell that a day or a draft exists.
 
 The scripts in test/ run the built program against a real SMTP conversation, and need Python and
-OpenSSL. They try the largest day and the largest draft, everyone's times on them, and `SMTP_LOGIN` with
-a relay that takes it, refuses it or offers no TLS. Those in slow/ are run by hand. They check that mail
-goes out once a login is put right, and through a relay that's slow at every step.
+OpenSSL. They try the largest day and the largest draft, everyone's times on them, a relay that refuses
+them all, and `SMTP_LOGIN` with a relay that takes it, refuses it or offers no TLS. Those in slow/ are
+run by hand. They check that mail goes out once a login is put right, once a relay stops refusing it,
+and through a relay that's slow at every step.

@@ -2,8 +2,8 @@ import server/scenarios { PeerResponse, becomes_true, checkpoint, set_peer, star
 import ./breakdown_form { BreakdownForm }
 import ./draft { Draft }
 import ./scenes {
-  admin, breakdown, day_path, draft_path, forecasts, marks, pass_three_days, preview_path,
-  publish_draft, scene, subjects, with_server,
+  admin, breakdown, day_changed, day_path, draft_path, forecasts, marks, pass_three_days,
+  preview_path, pub_then, publish_draft, scene, subjects, with_server,
 }
 
 with scenarios
@@ -152,14 +152,7 @@ test "whatever was mailed before, publishing mails each `yes` the call shown, an
   })
 }
 
-fn pub_then(location: Str, start: Str) -> Text {
-  breakdown([
-    scene("7", "2027-03-02T09:30", "Pub", "ann bo"),
-    scene("8", "2027-03-02T{start}", location, "ann"),
-  ])
-}
-
-test "a preview warns of a direct save, even one that changed no call" {
+test "a preview warns of a direct save, even one that changed no call, until it's undone" {
   with_server(() => {
     boss = admin()
     _ = boss.put(day_path, pub_then("Docks", "14:00"))
@@ -167,7 +160,10 @@ test "a preview warns of a direct save, even one that changed no call" {
     _ = boss.put(day_path, pub_then("Castle", "12:00"))
     wait(5s)
     expect forecasts(boss) == ["Ann: no", "Bo: no"]
-    expect boss.get(preview_path).json_at("day_changed") == "true"
+    expect day_changed(boss) == "true"
+
+    _ = boss.put(day_path, pub_then("Docks", "14:00"))
+    expect day_changed(boss) == "false"
   })
 }
 
@@ -204,9 +200,7 @@ test "whatever is saved, a preview says if the day isn't as it was when the draf
         :restart => start([])
       }
 
-      if draft is not none {
-        expect boss.get(preview_path).json_at("day_changed") == "{day != day_at_first}"
-      }
+      if draft is not none { expect day_changed(boss) == "{day != day_at_first}" }
     }
   })
 }

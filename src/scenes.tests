@@ -71,6 +71,14 @@ pub fn usual_day() -> Text {
   ])
 }
 
+// Only Ann goes on to the second scene, so moving it changes no call. Here Bo has no lead time.
+pub fn pub_then(location: Str, start: Str) -> Text {
+  breakdown([
+    scene("7", "2027-03-02T09:30", "Pub", "ann bo"),
+    scene("8", "2027-03-02T{start}", location, "ann"),
+  ]).replace(":15}", ":0}")
+}
+
 pub fn publish_draft(client: TestClient, draft: Int, revision: Int) -> Reply {
   client.post("{draft_path}/publish", "\{\"draft\":{draft},\"revision\":{revision}}")
 }
@@ -95,6 +103,8 @@ pub fn subjects(since: Checkpoint, name: Str) -> List<Text> {
 pub fn marks(client: TestClient) -> List<Text> {
   csv.rows(client.get(sheet_path).body, ',')[1..].map(row => "{row[2]}: {row[9]}")
 }
+
+pub fn day_changed(client: TestClient) -> Text { client.get(preview_path).json_at("day_changed") }
 
 // Returns each person in the preview as their name and whether they'd be mailed.
 pub fn forecasts(client: TestClient) -> List<Text> {
