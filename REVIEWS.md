@@ -1,5 +1,8 @@
 # Reviews
 
+Since these reviews, the bug and gaps 3, 4, 8 and 9 have been dealt with, and the owner has settled gap 1
+as it stands. The other gaps are as described.
+
 ## 2027-01-07, at 58b1543
 
 **No bug was found.** All of this ran against the built server, with a relay that speaks SMTP over TLS.
