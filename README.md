@@ -275,11 +275,11 @@ that someone who was never mailed is only told of it if an admin mails everyone.
   that race.
 
 **Trial data and real data** (src/trial.stet, src/main.stet, src/state.stet)
-- Proved: the server only adds an admin, serves or mails once the data has passed the check. That marks
-  new data as trial or real, and refuses just the data that has the other mark.
+- Proved: if the data is marked as trial or real, and the server is started the other way, it adds no
+  admin, and serves and mails nothing.
 - Proved for every route and job: the mark never changes, and data that has a day is never given one.
-- Only tested: telling from `SMTP` whether mail is printed, telling new data by its having no account,
-  and what the error says.
+- Only tested: telling from `SMTP` whether mail is printed, that new data gets its mark and older data
+  none, that any other start goes ahead, and what the error says.
 
 **The sheet** (src/sheet.stet)
 - Proved: the download is written from the day's latest revision. It has exactly one row for each person

@@ -2,6 +2,7 @@
 // printed is recorded as accepted, so it would otherwise stand in for a real one.
 import settings
 import server/rules
+import server/saved_state
 import ./state { State, database }
 
 pub type Purpose = trial | real
@@ -12,13 +13,20 @@ pub fn Purpose.from_settings() -> Purpose {
 
 // Gives new data this purpose. Fails if the data has the other one.
 pub fn settle(wanted: Purpose) {
-  claim if succeeds { admits(wanted: wanted) returned true }
+  claim if succeeds {
+    last saved_state.Database<State>.state(_) returned saved
+      and (saved.purpose is none or saved.purpose == wanted)
+  }
 
-  is_admitted = database.change(rules.no_caller(), (state, tx) => {
-    admits(edit state, wanted, has_accounts: not tx.members.list(limit: 1).items.is_empty())
-  })
+  // Only new data is written to, since a full disk mustn't stop any other start.
+  if is_new() {
+    database.change(rules.no_caller(), (state, _) => {
+      if is_blank(state) { state.purpose = wanted }
+    })
+  }
 
-  if is_admitted { return }
+  found = database.state().purpose else return
+  if found == wanted { return }
   fail settings.invalid("SMTP", match wanted {
     :trial => "it's log, but DATA was first started with a real relay. Try it out with another DATA"
     :real =>
@@ -28,11 +36,8 @@ pub fn settle(wanted: Purpose) {
 
 // Data that's in use and has no purpose is from an older release. Nothing says whether its mail was
 // real, so it never gets one.
-fn admits(edit state: State, wanted: Purpose, has_accounts: Bool) -> Bool {
-  claim result == (old state.purpose is none or old state.purpose == wanted)
-  claim if result and not has_accounts and state.days.size() == 0 { state.purpose == wanted }
-
-  is_new = state.purpose is none and not has_accounts and state.days.size() == 0
-  if is_new { state.purpose = wanted }
-  (state.purpose else wanted) == wanted
+fn is_new() -> Bool {
+  is_blank(database.state()) and database.members().list(limit: 1).items.is_empty()
 }
+
+fn is_blank(state: State) -> Bool { state.purpose is none and state.days.size() == 0 }

@@ -2,8 +2,8 @@ import system
 import server/members
 import server/saved_state
 import server/scenarios {
-  anonymous, checkpoint, kill, mail_relay_address, power_loss, run_command, send_sigterm, start,
-  start_command,
+  anonymous, checkpoint, kill, mail_relay_address, power_loss, run_command, send_sigterm,
+  set_disk_fault, start, start_command,
 }
 import ./access { Role }
 import ./main
@@ -133,6 +133,17 @@ test "older data starts either way, and mailing everyone replaces its printed ma
     expect mailed(since) == ["ann", "bo", "cy"]
 
     start(["SMTP=log"])
+    expect boss.get(day_path).status() == 200
+  })
+}
+
+test "the check needs no room on the disk after the first start" {
+  with_relay_at("log", () => {
+    boss = admin()
+    _ = boss.put(day_path, usual_day())
+    kill()
+    set_disk_fault(:full, optional: true)
+    start([])
     expect boss.get(day_path).status() == 200
   })
 }
