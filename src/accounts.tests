@@ -1,6 +1,7 @@
 import tasks
 import server/scenarios { anonymous, as_user }
-import ./scenes { add_account, admin, assistant_director, day_path, usual_day, with_server }
+import ./testing/clients { add_account, admin, assistant_director, day_path, with_server }
+import ./testing/sample_days { usual_day }
 
 with scenarios
 

@@ -1,6 +1,8 @@
 import tasks
 import server/scenarios { anonymous, checkpoint, kill, start }
-import ./scenes { assistant_director, breakdown, day_path, mailed, scene, usual_day, with_server }
+import ./testing/clients { assistant_director, day_path, with_server }
+import ./testing/inbox { mailed }
+import ./testing/sample_days { breakdown, scene, usual_day }
 
 with scenarios
 

@@ -1,9 +1,11 @@
 import tasks
 import server/scenarios { anonymous, checkpoint, kill, power_loss, start, wait }
-import ./scenes {
-  add_account, admin, assistant_director, breakdown, day_path, draft_path, mailed, preview_path,
-  publish_draft, scene, sheet_path, usual_day, with_server,
+import ./testing/clients {
+  add_account, admin, assistant_director, day_path, draft_path, preview_path, publish_draft,
+  sheet_path, with_server,
 }
+import ./testing/inbox { mailed }
+import ./testing/sample_days { breakdown, scene, usual_day }
 
 with scenarios
 

@@ -1,10 +1,12 @@
 // Publishing a draft, even while others edit or the server fails.
 import tasks
 import server/scenarios { becomes_true, checkpoint, move_clock, set_peer, wait }
-import ./scenes {
-  admin, assistant_director, day_path, draft_path, mailed, marks, publish_draft, subjects,
-  usual_day, with_server,
+import ./testing/clients {
+  admin, assistant_director, day_path, draft_path, publish_draft, with_server,
 }
+import ./testing/downloads { marks }
+import ./testing/inbox { mailed, subjects }
+import ./testing/sample_days { usual_day }
 
 with scenarios
 

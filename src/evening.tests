@@ -4,10 +4,13 @@ import csv
 import server/scenarios {
   Behavior, TestClient, anonymous, checkpoint, kill, set_peer_behavior, start,
 }
-import ./scenes {
-  add_account, admin, assistant_director, breakdown, day_path, draft_path, forecasts, mailed, marks,
-  preview_path, publish_draft, scene, sheet_path, subjects, with_server,
+import ./testing/clients {
+  add_account, admin, assistant_director, day_path, draft_path, preview_path, publish_draft,
+  sheet_path, with_server,
 }
+import ./testing/downloads { forecasts, marks }
+import ./testing/inbox { mailed, subjects }
+import ./testing/sample_days { breakdown, scene }
 
 with scenarios
 

@@ -4,10 +4,13 @@ import server/scenarios {
   Checkpoint, TestClient, becomes_true, checkpoint, kill, listen_at, move_clock, power_loss,
   send_sigterm, set_peer, start, wait, write_bytes,
 }
-import ./scenes {
-  admin, assistant_director, breakdown, day_path, mailed, marks, pass_three_days, scene, sheet_path,
-  subjects, usual_day, with_relay_at, with_server,
+import ./testing/clients {
+  admin, assistant_director, day_path, sheet_path, with_relay_at, with_server,
 }
+import ./testing/downloads { marks }
+import ./testing/inbox { mailed, subjects }
+import ./testing/relay { pass_three_days }
+import ./testing/sample_days { breakdown, scene, usual_day }
 
 with scenarios
 

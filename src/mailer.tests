@@ -1,8 +1,7 @@
-import server/scenarios { Checkpoint, checkpoint, last_as_reply, set_peer, wait }
-import ./scenes {
-  assistant_director, breakdown, day_path, mailed, scene, sheet_path, subjects, usual_day,
-  with_server,
-}
+import server/scenarios { checkpoint, last_as_reply, set_peer, wait }
+import ./testing/clients { assistant_director, day_path, sheet_path, with_server }
+import ./testing/inbox { mailed, subjects }
+import ./testing/sample_days { breakdown, scene, usual_day }
 
 with scenarios
 

@@ -3,10 +3,13 @@ import server/access_test { Customer }
 import server/request_search
 import server/scenarios { anonymous, checkpoint, last_as_reply }
 import server/two_worlds
-import ./scenes {
-  add_account, admin, assistant_director, breakdown, day_path, draft_path, mailed, marks,
-  preview_path, publish_draft, scene, sheet_path, usual_day, with_server,
+import ./testing/clients {
+  add_account, admin, assistant_director, day_path, draft_path, preview_path, publish_draft,
+  sheet_path, with_server,
 }
+import ./testing/downloads { marks }
+import ./testing/inbox { mailed }
+import ./testing/sample_days { breakdown, scene, usual_day }
 
 with scenarios
 

@@ -4,10 +4,11 @@ import csv
 import server/scenarios {
   Behavior, TestClient, checkpoint, last_as_reply, set_peer, set_peer_behavior, start, wait,
 }
-import ./scenes {
-  admin, day_changed, day_path, draft_path, forecasts, mailed, marks, pass_three_days, preview_path,
-  pub_then, publish_draft, subjects, with_server,
-}
+import ./testing/clients { admin, day_path, draft_path, publish_draft, with_server }
+import ./testing/downloads { day_changed, forecasts, marks }
+import ./testing/inbox { mailed, subjects }
+import ./testing/relay { pass_three_days }
+import ./testing/sample_days { pub_then }
 
 with scenarios
 

@@ -5,10 +5,12 @@ import server/scenarios {
   Behavior, Checkpoint, TestClient, becomes_true, checkpoint, last_as_reply, set_peer,
   set_peer_behavior, wait,
 }
-import ./scenes {
-  admin, assistant_director, breakdown, day_path, draft_path, forecasts, mailed, marks,
-  publish_draft, scene, sheet_path, with_server,
+import ./testing/clients {
+  admin, assistant_director, day_path, draft_path, publish_draft, sheet_path, with_server,
 }
+import ./testing/downloads { forecasts, marks }
+import ./testing/inbox { mailed }
+import ./testing/sample_days { breakdown, scene }
 
 with scenarios
 

@@ -1,10 +1,11 @@
 import server/scenarios { PeerResponse, becomes_true, checkpoint, set_peer, start, wait }
 import ./breakdown_form { BreakdownForm }
 import ./draft { Draft }
-import ./scenes {
-  admin, breakdown, day_changed, day_path, draft_path, forecasts, marks, pass_three_days,
-  preview_path, pub_then, publish_draft, scene, subjects, with_server,
-}
+import ./testing/clients { admin, day_path, draft_path, preview_path, publish_draft, with_server }
+import ./testing/downloads { day_changed, forecasts, marks }
+import ./testing/inbox { subjects }
+import ./testing/relay { pass_three_days }
+import ./testing/sample_days { breakdown, pub_then, scene }
 
 with scenarios
 

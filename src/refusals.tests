@@ -3,10 +3,10 @@ import server/scenarios {
   Behavior, PeerResponse, becomes_true, checkpoint, close, listen_at, move_clock, power_loss,
   set_peer, set_peer_behavior, start, wait, write_bytes,
 }
-import ./scenes {
-  admin, breakdown, day_path, draft_path, forecasts, mailed, marks, scene, subjects, with_relay_at,
-  with_server,
-}
+import ./testing/clients { admin, day_path, draft_path, with_relay_at, with_server }
+import ./testing/downloads { forecasts, marks }
+import ./testing/inbox { mailed, subjects }
+import ./testing/sample_days { breakdown, scene }
 
 with scenarios
 

@@ -3,10 +3,11 @@ import server/scenarios {
   Behavior, PeerResponse, TestClient, anonymous, becomes_true, checkpoint, kill, main_host,
   send_sigterm, set_peer, set_peer_behavior, start, wait,
 }
-import ./scenes {
-  admin, assistant_director, breakdown, day_path, mailed, marks, pass_three_days, scene, subjects,
-  with_server,
-}
+import ./testing/clients { admin, assistant_director, day_path, with_server }
+import ./testing/downloads { marks }
+import ./testing/inbox { mailed, subjects }
+import ./testing/relay { pass_three_days }
+import ./testing/sample_days { breakdown, scene }
 
 with scenarios
 

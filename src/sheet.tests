@@ -2,10 +2,11 @@ import json
 import server/scenarios { anonymous, set_peer, wait }
 import ./breakdown_form { BreakdownForm }
 import ./local_time { LocalTime }
-import ./scenes {
-  add_account, assistant_director, breakdown, day_path, draft_path, marks, publish_draft, scene,
-  sheet_path, usual_day, with_server,
+import ./testing/clients {
+  add_account, assistant_director, day_path, draft_path, publish_draft, sheet_path, with_server,
 }
+import ./testing/downloads { marks }
+import ./testing/sample_days { breakdown, scene, usual_day }
 
 with scenarios
 

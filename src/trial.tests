@@ -7,9 +7,10 @@ import server/scenarios {
 }
 import ./access { Role }
 import ./main
-import ./scenes {
-  admin, breakdown, day_path, log_in, mailed, marks, scene, settings_for, usual_day, with_relay_at,
-}
+import ./testing/clients { admin, day_path, log_in, settings_for, with_relay_at }
+import ./testing/downloads { marks }
+import ./testing/inbox { mailed }
+import ./testing/sample_days { breakdown, scene, usual_day }
 
 with scenarios
 

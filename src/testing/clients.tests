@@ -1,0 +1,44 @@
+// Runs the real server on a simulated network, disk and clock, and makes clients for it.
+import json
+import server/scenarios { Reply, TestClient, anonymous, as_user, mail_relay_address }
+import ../main
+
+pub fn with_server(scene: fn()) { with_relay_at(mail_relay_address("smtp"), scene) }
+
+pub fn with_relay_at(address: Str, scene: fn()) {
+  settings = settings_for(address)
+  scenarios.run(main.main, settings: settings.map(it => it[..]), scene)
+}
+
+pub fn settings_for(relay: Str) -> List<Text> {
+  [
+    "ADMIN_NAME=admin",
+    "ADMIN_PASSWORD=admin password",
+    "SMTP={relay}",
+    "MAIL_FROM=calls@example.com",
+  ]
+}
+
+pub fn log_in(name: Str) -> TestClient {
+  as_user(name)
+    .with_login(anonymous().post("/login", "name={name}&password={name}+password", :form))
+}
+
+pub fn admin() -> TestClient { log_in("admin") }
+
+pub fn add_account(name: Str, role: Str) -> TestClient {
+  form = json.object().put("name", name).put("password", "{name} password").put("role", role)
+  expect admin().post("/accounts", form.finish()).status() == 201
+  log_in(name)
+}
+
+pub fn assistant_director(name: Str) -> TestClient { add_account(name, "assistant_director") }
+
+pub const day_path = "/days/2027-03-02"
+pub const sheet_path = "/days/2027-03-02/sheet.csv"
+pub const draft_path = "/days/2027-03-02/draft"
+pub const preview_path = "/days/2027-03-02/draft/preview"
+
+pub fn publish_draft(client: TestClient, draft: Int, revision: Int) -> Reply {
+  client.post("{draft_path}/publish", "\{\"draft\":{draft},\"revision\":{revision}}")
+}
