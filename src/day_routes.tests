@@ -2,7 +2,10 @@ import tasks
 import server/scenarios { anonymous, checkpoint, kill, start }
 import ./testing/clients { assistant_director, day_path, with_server }
 import ./testing/inbox { mailed }
-import ./testing/sample_days { breakdown, scene, usual_day }
+import ./testing/sample_days {
+  TestPerson, TestScene, ann, bo, bo_in, breakdown, cy, docks_scene, person, pub_scene, scene,
+  usual_day,
+}
 
 with scenarios
 
@@ -15,7 +18,7 @@ test "each different breakdown is the next revision, even after a crash" {
 
     kill()
     start([])
-    second = dee.put(day_path, usual_day().replace("Pub", "Cafe"))
+    second = dee.put(day_path, bo_in("Cafe"))
     expect second.status() == 200 and second.int_at("revision") == 2
   })
 }
@@ -24,7 +27,14 @@ test "the same breakdown makes no revision, however it's spelled" {
   with_server(() => {
     dee = assistant_director("dee")
     _ = dee.put(day_path, usual_day())
-    respelled = usual_day().replace("Pub", " Pub ").replace("ann@", "Ann@")
+    capital_ann = TestPerson { ..ann, email: "Ann@example.com" }
+    respelled = breakdown(
+      [capital_ann, bo, cy],
+      [
+        TestScene { ..docks_scene, people: [capital_ann.email, cy.email] },
+        TestScene { ..pub_scene, location: " Pub " },
+      ],
+    )
     expect dee.put(day_path, respelled).int_at("revision") == 1
   })
 }
@@ -33,7 +43,7 @@ test "breakdowns that are saved at once get different revisions" {
   with_server(() => {
     dee = assistant_director("dee")
     revisions = simulate(only: [], () => tasks.map_index(3, i => {
-      dee.put(day_path, usual_day().replace("Pub", "Pub {i}")).int_at("revision")
+      dee.put(day_path, bo_in("Pub {i}")).int_at("revision")
     }))
 
     expect revisions.sorted() == [1, 2, 3]
@@ -42,26 +52,29 @@ test "breakdowns that are saved at once get different revisions" {
 
 test "a bad breakdown is refused, with the field that's wrong" {
   mistakes = [
-    (`"email":"bo@example.com"`, `"email":"bo"`, "people[1].email"),
-    (`"email":"bo@example.com"`, `"email":"ANN@example.com"`, "people[1].email"),
-    (`"Bo"`, `" "`, "people[1].name"),
-    (`:60`, `:-1`, "people[0].makeup_minutes"),
-    (`:15`, `:1441`, "people[1].wardrobe_minutes"),
-    (`"number":"2"`, `"number":"1 "`, "scenes[1].number"),
-    (`"number":"2"`, `"number":"123456789012345678901"`, "scenes[1].number"),
-    (`T11:00`, `T07:59`, "scenes[1].start"),
-    (`02T08:00`, `01T23:59`, "scenes[0].start"),
-    (`02T11:00`, `04T00:00`, "scenes[1].start"),
-    (`T11:00`, ` noon`, "scenes[1].start"),
-    (`Europe/Berlin`, `Berlin`, "time_zone"),
-    (`"Pub"`, `"Pub\nCall time: noon"`, "scenes[1].location"),
-    (`"Pub"`, `"Pub\u2028Call time: noon"`, "scenes[1].location"),
-    (`["bo@`, `["eve@`, "scenes[1].people[0]"),
+    (usual_day([ann, TestPerson { ..bo, email: "bo" }, cy]), "people[1].email"),
+    (usual_day([ann, TestPerson { ..bo, email: "ANN@example.com" }, cy]), "people[1].email"),
+    (usual_day([ann, TestPerson { ..bo, name: " " }, cy]), "people[1].name"),
+    (usual_day([person("Ann", makeup: -1, wardrobe: 30), bo, cy]), "people[0].makeup_minutes"),
+    (usual_day([ann, person("Bo", wardrobe: 1441), cy]), "people[1].wardrobe_minutes"),
+    (usual_day(second: TestScene { ..pub_scene, number: "1 " }), "scenes[1].number"),
+    (usual_day(second: TestScene { ..pub_scene, number: "2".repeat(21) }), "scenes[1].number"),
+    (usual_day(second: TestScene { ..pub_scene, start: "2027-03-02T07:59" }), "scenes[1].start"),
+    (usual_day(first: TestScene { ..docks_scene, start: "2027-03-01T23:59" }), "scenes[0].start"),
+    (usual_day(second: TestScene { ..pub_scene, start: "2027-03-04T00:00" }), "scenes[1].start"),
+    (usual_day(second: TestScene { ..pub_scene, start: "2027-03-02 noon" }), "scenes[1].start"),
+    (breakdown([ann, bo, cy], [docks_scene, pub_scene], time_zone: "Berlin"), "time_zone"),
+    (bo_in("Pub\nCall time: noon"), "scenes[1].location"),
+    (bo_in("Pub\u{2028}Call time: noon"), "scenes[1].location"),
+    (
+      usual_day(second: TestScene { ..pub_scene, people: ["eve@example.com", cy.email] }),
+      "scenes[1].people[0]",
+    ),
   ]
   with_server(() => {
     dee = assistant_director("dee")
-    for (right, wrong, field) in mistakes {
-      reply = dee.put(day_path, usual_day().replace(right, wrong))
+    for (wrong, field) in mistakes {
+      reply = dee.put(day_path, wrong)
       expect reply.status() == 400 and reply.text_at("field") == field
     }
 
@@ -74,21 +87,26 @@ test "a start that's short of a digit isn't saved or mailed" {
   slip = each("2027-03-02T07:3", "2027-03-02T7:30", "2027-3-2T07:30", "2027-03-02T07:3+01:00")
   with_server(() => {
     (dee, since) = (assistant_director("dee"), checkpoint())
-    reply = dee.put(day_path, breakdown([scene("7", slip, "Pub", "ann bo cy")]))
+    reply = dee.put(day_path, breakdown([ann, bo, cy], [scene("7", slip, "Pub", [ann, bo, cy])]))
     expect reply.status() == 400 and reply.text_at("field") == "scenes[0].start"
-    expect reply.body == dee.put(day_path, breakdown([scene("7", "noon", "Pub", "ann")])).body
+    at_noon = breakdown([ann, bo, cy], [scene("7", "noon", "Pub", [ann])])
+    expect reply.body == dee.put(day_path, at_noon).body
     expect dee.get(day_path).status() == 404 and mailed(since).is_empty()
   })
 }
 
 test "no name, scene number or location has a line break of any kind" {
   // These are all the characters at which Unicode says that a line has to end.
-  line_break = each("000a", "000b", "000c", "000d", "0085", "2028", "2029")
-  fields = [("Bo", "people[1].name"), ("2", "scenes[1].number"), ("Pub", "scenes[1].location")]
+  line_break = each("\n", "\u{b}", "\u{c}", "\r", "\u{85}", "\u{2028}", "\u{2029}")
+  mistakes = [
+    (usual_day([ann, TestPerson { ..bo, name: "Bo{line_break}b" }, cy]), "people[1].name"),
+    (usual_day(second: TestScene { ..pub_scene, number: "2{line_break}b" }), "scenes[1].number"),
+    (bo_in("Pub{line_break}b"), "scenes[1].location"),
+  ]
   with_server(() => {
     dee = assistant_director("dee")
-    for (text, field) in fields {
-      reply = dee.put(day_path, usual_day().replace("\"{text}\"", "\"{text}\\u{line_break}b\""))
+    for (wrong, field) in mistakes {
+      reply = dee.put(day_path, wrong)
       expect reply.status() == 400 and reply.text_at("field") == field
     }
   })
@@ -115,7 +133,7 @@ test "of two edits that name the same revision, only one is saved" {
     _ = dee.put(day_path, usual_day())
     careful = dee.with_header("if-match", dee.get(day_path).header("etag"))
     statuses = simulate(only: [], () => {
-      tasks.map_index(2, i => careful.put(day_path, usual_day().replace("Pub", "Pub {i}")).status())
+      tasks.map_index(2, i => careful.put(day_path, bo_in("Pub {i}")).status())
     })
 
     expect statuses.sorted() == [200, 412]

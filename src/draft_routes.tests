@@ -5,7 +5,7 @@ import ./testing/clients {
   sheet_path, with_server,
 }
 import ./testing/inbox { mailed }
-import ./testing/sample_days { breakdown, scene, usual_day }
+import ./testing/sample_days { TestScene, ann_in, bo, bo_in, cy, person, pub_scene, usual_day }
 
 with scenarios
 
@@ -52,10 +52,14 @@ test "every save takes the date's next number, even after a discard and a crash"
 }
 
 test "a bad draft is refused as a bad day is, and takes no number" {
+  mistakes = [
+    usual_day(second: TestScene { ..pub_scene, start: "2027-03-02T11:0" }),
+    usual_day([person("Ann", makeup: -1, wardrobe: 30), bo, cy]),
+    usual_day(second: TestScene { ..pub_scene, people: ["eve@example.com", cy.email] }),
+  ]
   with_server(() => {
     dee = assistant_director("dee")
-    for (right, wrong) in [("T11:00", "T11:0"), (":60", ":-1"), (`["bo@`, `["eve@`)] {
-      bad = usual_day().replace(right, wrong)
+    for bad in mistakes {
       reply = dee.put(draft_path, bad)
       expect reply.status() == 400 and reply.body == dee.put(day_path, bad).body
     }
@@ -96,7 +100,7 @@ test "saving the day, resending and mailing everyone neither use nor change the 
     (boss, since) = (admin(), checkpoint())
     _ = boss.put(draft_path, usual_day())
     drafted = boss.get(draft_path)
-    _ = boss.put(day_path, breakdown([scene("7", "2027-03-02T09:30", "Pub", "ann")]))
+    _ = boss.put(day_path, ann_in("Pub"))
     wait(5s)
     expect boss.post("{day_path}/resend", "").int_at("revision") == 1
     expect boss.post("{day_path}/mail-everyone", "").int_at("revision") == 2
@@ -128,7 +132,7 @@ test "a discard that names an earlier draft leaves a colleague's" {
     dee = assistant_director("dee")
     _ = dee.put(draft_path, usual_day())
     careful = dee.with_header("if-match", dee.get(draft_path).header("etag"))
-    _ = admin().put(draft_path, usual_day().replace("Pub", "Cafe"))
+    _ = admin().put(draft_path, bo_in("Cafe"))
     expect careful.delete(draft_path).status() == 412 and dee.get(draft_path).contains("Cafe")
   })
 }

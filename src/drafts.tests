@@ -6,12 +6,9 @@ import ./testing/clients {
 }
 import ./testing/downloads { marks }
 import ./testing/inbox { mailed, subjects }
-import ./testing/sample_days { usual_day }
+import ./testing/sample_days { bo_in, usual_day }
 
 with scenarios
-
-// Only Bo's call has the location of the second scene.
-fn bo_in(location: Str) -> Text { usual_day().replace("Pub", location) }
 
 test "publishing replies and mails as saving the day does, and the draft is gone" {
   with_server(() => {

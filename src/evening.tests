@@ -10,7 +10,7 @@ import ./testing/clients {
 }
 import ./testing/downloads { forecasts, marks }
 import ./testing/inbox { mailed, subjects }
-import ./testing/sample_days { breakdown, scene }
+import ./testing/sample_days { TestPerson, one_scene, person }
 
 with scenarios
 
@@ -27,14 +27,19 @@ test "a day is drafted, previewed and published, again and again" {
   })
 }
 
-// Ann needs 90 minutes before the scene, and Bo, Cy and Di none.
-fn day_with(people: Str) -> Text {
-  breakdown([scene("7", "2027-03-02T09:30", "Pub", people)])
-    .replace(`,"wardrobe_minutes":15}`, `},{"name":"Di","email":"di@example.com"}`)
-}
+const ann = person("Ann", makeup: 60, wardrobe: 30)
+const quicker_ann = person("Ann", makeup: 45, wardrobe: 30)
+const bo = person("Bo")
+const cy = person("Cy")
+const di = person("Di")
 
-fn second_day() -> Text { day_with("ann bo di").replace(":60", ":45") }
-fn at_docks() -> Text { second_day().replace("Pub", "Docks") }
+fn first_day(at: Str = "09:30") -> Text { one_scene([ann, bo, cy], uncalled: [di], at: at) }
+fn second_day() -> Text { one_scene([quicker_ann, bo, di], uncalled: [cy]) }
+
+fn at_docks(anns_name: Str = "Ann") -> Text {
+  called = [TestPerson { ..quicker_ann, name: anns_name }, bo, di]
+  one_scene(called, uncalled: [cy], location: "Docks")
+}
 
 fn call_at(time: Str) -> Text {
   `{"time":"2027-03-02T` + time + `+01:00","location":"Pub","scenes":["7"]}`
@@ -46,11 +51,11 @@ fn subject(revision: Int, headline: Str) -> Text {
 
 fn first_draft_mails_nobody(dee: TestClient) {
   since = checkpoint()
-  expect dee.put(draft_path, day_with("ann bo cy")).body == `{"date":"2027-03-02","draft":1}`
+  expect dee.put(draft_path, first_day()).body == `{"date":"2027-03-02","draft":1}`
   expect dee.get(day_path).status() == 404 and dee.get(sheet_path).status() == 404
   expect dee.get("/days").body == `{"days":[]}`
   expect dee.get("/drafts").body == `{"drafts":[{"date":"2027-03-02","draft":1}]}`
-  slipped = dee.put(draft_path, day_with("ann bo cy").replace("T09:30", "T09:3"))
+  slipped = dee.put(draft_path, first_day(at: "09:3"))
   expect slipped.status() == 400 and slipped.text_at("field") == "scenes[0].start"
 
   kill()
@@ -72,7 +77,7 @@ fn office_checks_it() {
     "DRAFT 1|Cy|09:30|NOT PUBLISHED",
   ]
   for (client, status) in [(office, 403), (anonymous(), 401)] {
-    expect client.put(draft_path, day_with("ann")).status() == status
+    expect client.put(draft_path, one_scene([ann])).status() == status
     expect client.delete(draft_path).status() == status
     expect publish_draft(client, draft: 1, revision: 0).status() == status
   }
@@ -145,7 +150,7 @@ fn preview_follows_troubled_mail(dee: TestClient) -> Text {
   etag = dee.get(draft_path).header("etag")
   expect forecasts(dee) == ["Ann: no", "Bo: maybe", "Di: maybe"]
 
-  expect dee.put(draft_path, at_docks().replace("Ann", "Anna")).int_at("draft") == 5
+  expect dee.put(draft_path, at_docks(anns_name: "Anna")).int_at("draft") == 5
   expect forecasts(dee) == ["Anna: no", "Bo: maybe", "Di: maybe"]
   preview = dee.get(preview_path)
   expect preview.json_at("people.2.current") == preview.json_at("people.2.proposed")

@@ -10,12 +10,9 @@ import ./testing/clients {
 import ./testing/downloads { marks }
 import ./testing/inbox { mailed, subjects }
 import ./testing/relay { pass_three_days }
-import ./testing/sample_days { breakdown, scene, usual_day }
+import ./testing/sample_days { ann_in, bo_at, usual_day }
 
 with scenarios
-
-// Bo's scene starts at this hour, and his call is a quarter of an hour before.
-fn bo_at(hour: Int) -> Text { usual_day().replace("T11:00", "T{hour}:00") }
 
 // Returns a director whose usual day has been mailed.
 fn day_mailed() -> TestClient {
@@ -153,7 +150,7 @@ test "a relay that takes 11 s over each reply gets the mail at the first try" {
   with_relay_at("localhost:2525", () => {
     listen_at("relay", 2525)
     dee = assistant_director("dee")
-    _ = dee.put(day_path, breakdown([scene("7", "2027-03-02T09:30", "Pub", "ann")]))
+    _ = dee.put(day_path, ann_in("Pub"))
     for (reply, next) in conversation {
       wait(11s)
       expect write_bytes("relay", "{reply}\r\n", 2s).body.contains(next)

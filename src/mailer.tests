@@ -1,7 +1,10 @@
 import server/scenarios { checkpoint, last_as_reply, set_peer, wait }
 import ./testing/clients { assistant_director, day_path, sheet_path, with_server }
 import ./testing/inbox { mailed, subjects }
-import ./testing/sample_days { breakdown, scene, usual_day }
+import ./testing/sample_days {
+  TestPerson, TestScene, ann, bo, bo_at, bo_in, breakdown, cy, docks_scene, person, pub_scene,
+  scene, usual_day,
+}
 
 with scenarios
 
@@ -30,17 +33,24 @@ fn corrected_by(revised: Str) -> List<Text> {
 }
 
 test "a correction goes to just those whose call time, location or scenes changed" {
+  new_address = TestPerson { ..ann, email: "annie@example.com" }
   (revised, affected) = each(
-    (usual_day().replace("T11:00", "T12:00"), "bo"),
-    (usual_day().replace("T08:00", "T07:00"), "ann cy"),
-    (usual_day().replace("Pub", "Cafe"), "bo"),
-    (usual_day().replace(`"number":"2"`, `"number":"2A"`), "bo cy"),
-    (usual_day().replace(":60", ":45"), "ann"),
-    (usual_day().replace(":60", ":45").replace(":30", ":45"), ""),
-    (usual_day().replace(`"Ann"`, `"Annie"`), ""),
-    (usual_day().replace("ann@", "annie@"), "ann annie"),
-    (breakdown([scene("1", "2027-03-02T08:00", "Docks", "ann cy")]), "bo cy"),
-    (breakdown([]), "ann bo cy"),
+    (bo_at(12), "bo"),
+    (usual_day(first: TestScene { ..docks_scene, start: "2027-03-02T07:00" }), "ann cy"),
+    (bo_in("Cafe"), "bo"),
+    (usual_day(second: TestScene { ..pub_scene, number: "2A" }), "bo cy"),
+    (usual_day([person("Ann", makeup: 45, wardrobe: 30), bo, cy]), "ann"),
+    (usual_day([person("Ann", makeup: 45, wardrobe: 45), bo, cy]), ""),
+    (usual_day([TestPerson { ..ann, name: "Annie" }, bo, cy]), ""),
+    (
+      usual_day([new_address, bo, cy], first: TestScene {
+        ..docks_scene,
+        people: [new_address.email, cy.email],
+      }),
+      "ann annie",
+    ),
+    (breakdown([ann, bo, cy], [docks_scene]), "bo cy"),
+    (breakdown([ann, bo, cy], []), "ann bo cy"),
   )
   with_server(() => { expect corrected_by(revised).join(" ") == affected })
 }
@@ -49,13 +59,13 @@ test "scenes that swap places correct only the person who is in both" {
   with_server(() => {
     dee = assistant_director("dee")
     (one, two) = (
-      scene("1", "2027-03-02T08:00", "Pub", "ann cy"),
-      scene("2", "2027-03-02T08:00", "Pub", "bo cy"),
+      scene("1", "2027-03-02T08:00", "Pub", [ann, cy]),
+      scene("2", "2027-03-02T08:00", "Pub", [bo, cy]),
     )
-    _ = dee.put(day_path, breakdown([one, two]))
+    _ = dee.put(day_path, breakdown([ann, bo, cy], [one, two]))
     wait(5s)
     since = checkpoint()
-    _ = dee.put(day_path, breakdown([two, one]))
+    _ = dee.put(day_path, breakdown([ann, bo, cy], [two, one]))
     expect mailed(since) == ["cy"]
     expect last_as_reply(since.outgoing_calls("MAIL")).contains("Scenes: 2, 1")
   })
@@ -65,7 +75,9 @@ test "someone who is cut is told once, and again if they're put back" {
   with_server(() => {
     dee = assistant_director("dee")
     since = checkpoint()
-    for day in [usual_day(), breakdown([]), breakdown([]).replace("Cy", "Cyd"), usual_day()] {
+    canceled = breakdown([ann, bo, cy], [])
+    renamed = breakdown([ann, bo, TestPerson { ..cy, name: "Cyd" }], [])
+    for day in [usual_day(), canceled, renamed, usual_day()] {
       _ = dee.put(day_path, day)
       wait(5s)
     }
@@ -81,11 +93,12 @@ test "someone who is cut is told once, and again if they're put back" {
 test "the same instant in another time zone is corrected to the date and time there" {
   with_server(() => {
     dee = assistant_director("dee")
-    _ = dee.put(day_path, breakdown([scene("1", "2027-03-03T09:30", "Docks", "ann")]))
+    in_berlin = scene("1", "2027-03-03T09:30", "Docks", [ann])
+    _ = dee.put(day_path, breakdown([ann, bo, cy], [in_berlin]))
     wait(5s)
     since = checkpoint()
-    moved = breakdown([scene("1", "2027-03-03T00:30", "Docks", "ann")])
-    _ = dee.put(day_path, moved.replace("Europe/Berlin", "America/Los_Angeles"))
+    moved = scene("1", "2027-03-03T00:30", "Docks", [ann])
+    _ = dee.put(day_path, breakdown([ann, bo, cy], [moved], time_zone: "America/Los_Angeles"))
     expect mailed(since) == ["ann"]
     expect subjects(since, "ann")
       == ["CORRECTION: Shoot of Tue 2 Mar 2027, revision 2: call at 23:00 on Tue 2 Mar"]
@@ -100,7 +113,8 @@ test "someone who is waiting for two days' mail gets each day's own call" {
     (dee, since) = (assistant_director("dee"), checkpoint())
     set_peer("smtp", :down)
     _ = dee.put(day_path, usual_day())
-    _ = dee.put("/days/2027-03-03", breakdown([scene("9", "2027-03-03T14:00", "Park", "bo")]))
+    next_day = breakdown([ann, bo, cy], [scene("9", "2027-03-03T14:00", "Park", [bo])])
+    _ = dee.put("/days/2027-03-03", next_day)
     set_peer("smtp", :ok)
     wait(2m)
     expect mailed(since) == ["ann", "bo", "bo", "cy"]

@@ -9,7 +9,7 @@ import ./testing/clients {
 }
 import ./testing/downloads { marks }
 import ./testing/inbox { mailed }
-import ./testing/sample_days { breakdown, scene, usual_day }
+import ./testing/sample_days { TestPerson, ann, bo, bo_in, breakdown, cy, scene, usual_day }
 
 with scenarios
 
@@ -19,11 +19,10 @@ data PlannedScene { number: Half, half_hours_later: Half, is_indoors: Bool, need
 type Plan = List<PlannedScene> where it.size <= 3
 type Plans = List<Plan> where it.size <= 4
 
-// Each has their makeup and wardrobe minutes.
-const cast: List<(Text, (Int, Int))> = [("ann", (60, 30)), ("bo", (0, 15)), ("cy", (0, 0))]
+const cast: List<TestPerson> = [ann, bo, cy]
 
 // A scene of a night shoot. `start` is in minutes from the midnight before it.
-data NightScene { number: Text, start: Int, location: Text, people: List<Text> }
+data NightScene { number: Text, start: Int, location: Text, people: List<TestPerson> }
 
 fn night_of(plan: Plan) -> List<NightScene> {
   var night = List<NightScene>(), start = 23 * 60 + 30
@@ -31,9 +30,9 @@ fn night_of(plan: Plan) -> List<NightScene> {
     number = "{planned.number}"
     if night.any(it => it.number == number) { continue }
     start += 30 * planned.half_hours_later
-    var people = List<Text>()
-    for i, (name, _) in cast {
-      if planned.needs[i] { people.push(name) }
+    var people = List<TestPerson>()
+    for i, who in cast {
+      if planned.needs[i] { people.push(who) }
     }
 
     night.push(NightScene {
@@ -57,9 +56,9 @@ fn time_line(label: Str, minutes: Int) -> Text {
 }
 
 // The spec's rule in plain minutes. It returns the lines that a person's mail has to have.
-fn expected_lines(night: [NightScene], name: Str, lead: (Int, Int)) -> List<Text> {
-  (makeup, wardrobe) = lead
-  theirs = night.filter(it => it.people.has(name))
+fn expected_lines(night: [NightScene], who: TestPerson) -> List<Text> {
+  (makeup, wardrobe) = (who.makeup_minutes else 0, who.wardrobe_minutes else 0)
+  theirs = night.filter(it => it.people.has(who))
   first = theirs.first() else return ["no longer called"]
   call = first.start - makeup - wardrobe
   var lines: List<Text> = [time_line("Call time", call)]
@@ -76,29 +75,29 @@ test "each revision of a night shoot mails exactly those whose day changed" (pla
   set_time_limit(5m)
   with_server(() => {
     dee = assistant_director("dee")
-    var last_mailed = Map.of(cast, ((name, lead)) => (name, expected_lines([], name, lead)))
+    var last_mailed = Map.of(cast, who => (who.email, expected_lines([], who)))
     for plan in plans {
       (night, since) = (night_of(plan), checkpoint())
-      scenes_json = night.map(it => {
+      scenes = night.map(it => {
         start = "2027-03-0{2 + it.start / (24 * 60)}T{clock(it.start)}"
-        scene(it.number, start, it.location, it.people.join(" "))
+        scene(it.number, start, it.location, it.people)
       })
 
-      expect dee.put(day_path, breakdown(scenes_json)).status() is 200 | 201
+      expect dee.put(day_path, breakdown(cast, scenes)).status() is 200 | 201
 
       recipients = mailed(since)
       var affected = List<Text>()
-      for (name, lead) in cast {
-        lines = expected_lines(night, name, lead)
-        if last_mailed.get(name) == lines { continue }
+      for who in cast {
+        (name, lines) = (who.name.lower_ascii(), expected_lines(night, who))
+        if last_mailed.get(who.email) == lines { continue }
         affected.push(name)
         mail = last_as_reply(since.outgoing_calls("MAIL {name}@example.com"))
         expect mail.body.contains(lines.join(""))
-        last_mailed[name] = lines
+        last_mailed[who.email] = lines
       }
 
       expect recipients == affected
-      called = cast.count(((name, _)) => night.any(it => it.people.has(name)))
+      called = cast.count(who => night.any(it => it.people.has(who)))
       expect marks(dee).size == called and marks(dee).all(mark => mark.ends_with(": accepted"))
     }
   })
@@ -108,10 +107,10 @@ test "each revision of a night shoot mails exactly those whose day changed" (pla
 fn set_up(name: Str) -> Customer {
   (director, office) = (assistant_director(name), add_account("{name}-office", "office"))
   spare = assistant_director("{name}-spare")
-  _ = director.put(day_path, usual_day().replace("Pub", "{name}'s pub"))
+  _ = director.put(day_path, bo_in("{name}'s pub"))
   revision = director.get("/days").int_at("days.0.revision")
   _ = publish_draft(director, director.put(draft_path, usual_day()).int_at("draft"), revision)
-  _ = director.put(draft_path, usual_day().replace("Pub", "{name}'s cafe"))
+  _ = director.put(draft_path, bo_in("{name}'s cafe"))
   Customer {
     people: [director, office],
     staff: [admin()],

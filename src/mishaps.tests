@@ -73,7 +73,8 @@ fn preview_warns_of_a_direct_save(boss: TestClient) {
 fn only_the_named_draft_is_discarded(boss: TestClient) {
   usual = pub_then("Docks", "14:00")
   expect boss.put(draft_path, usual).int_at("draft") == 3 and day_changed(boss) == "false"
-  expect boss.put(draft_path, usual.replace(`"7"`, `"3-4"`)).int_at("draft") == 4
+  renumbered = pub_then("Docks", "14:00", first_number: "3-4")
+  expect boss.put(draft_path, renumbered).int_at("draft") == 4
   expect scene_cells(boss, draft_path) == ["Sc. 3-4, 8", "Sc. 3-4"]
 
   for etag in [`"draft-3"`, boss.get(day_path).header("etag")] {

@@ -10,7 +10,7 @@ import ./testing/clients {
 }
 import ./testing/downloads { forecasts, marks }
 import ./testing/inbox { mailed }
-import ./testing/sample_days { breakdown, scene }
+import ./testing/sample_days { TestPerson, breakdown, one_scene, person, scene }
 
 with scenarios
 
@@ -27,23 +27,19 @@ test "everyone is given their times, through corrections, drafts, midnight and c
   })
 }
 
-// Ann has 60 minutes of makeup and 30 of wardrobe, Bo neither, Cy 20 of wardrobe and Di 45 of
-// makeup.
-fn day_with(scenes: [Text]) -> Text {
-  breakdown(scenes)
-    .replace(`,"wardrobe_minutes":15`, "")
-    .replace(
-      `"cy@example.com"}`,
-      `"cy@example.com","wardrobe_minutes":20},`
-        + `{"name":"Di","email":"di@example.com","makeup_minutes":45}`,
-    )
-}
+const ann = person("Ann", makeup: 60, wardrobe: 30)
+const bo = person("Bo")
+const cy = person("Cy", wardrobe: 20)
+const di = person("Di", makeup: 45)
 
-fn pub_then_docks(start: Str, in_pub: Str) -> Text {
-  day_with([
-    scene("7", "2027-03-02T{start}", "Pub", in_pub),
-    scene("8", "2027-03-02T14:00", "Docks", "ann"),
-  ])
+fn pub_then_docks(start: Str, in_pub: [TestPerson]) -> Text {
+  breakdown(
+    [ann, bo, cy, di],
+    [
+      scene("7", "2027-03-02T{start}", "Pub", in_pub),
+      scene("8", "2027-03-02T14:00", "Docks", [ann]),
+    ],
+  )
 }
 
 // Returns the lines of the person's latest mail, between the greeting and the revision.
@@ -62,7 +58,7 @@ fn last_cells(client: TestClient, path: Str) -> List<Text> {
 
 fn mail_has_the_times_that_each_has(dee: TestClient) {
   since = checkpoint()
-  _ = dee.put(day_path, pub_then_docks("09:30", "ann bo cy di"))
+  _ = dee.put(day_path, pub_then_docks("09:30", [ann, bo, cy, di]))
   expect mailed(since) == ["ann", "bo", "cy", "di"]
   expect details(since, "ann") == [
     "Call time: Tuesday 2 March 2027, 08:00 (UTC+01:00)",
@@ -93,7 +89,7 @@ fn sheet_has_them_last(dee: TestClient) {
 fn no_call_has_none(dee: TestClient) {
   set_peer_behavior("smtp", Behavior { response: :status(451), path: "di@example.com" })
   since = checkpoint()
-  _ = dee.put(day_path, pub_then_docks("10:00", "ann bo cy"))
+  _ = dee.put(day_path, pub_then_docks("10:00", [ann, bo, cy]))
   expect mailed(since) == ["ann", "bo", "cy"]
   expect details(since, "ann")[1..4]
     == [tuesday("Makeup", "08:30"), tuesday("Wardrobe", "09:30"), tuesday("On set", "10:00")]
@@ -110,7 +106,7 @@ fn no_call_has_none(dee: TestClient) {
 
 fn draft_has_its_own(dee: TestClient) {
   since = checkpoint()
-  _ = dee.put(draft_path, pub_then_docks("10:00", "bo cy"))
+  _ = dee.put(draft_path, pub_then_docks("10:00", [bo, cy]))
   expect last_cells(dee, draft_path)
     .has("Ann: 2027-03-02T12:30+01:00|2027-03-02T13:30+01:00|2027-03-02T14:00+01:00")
   expect last_cells(dee, day_path)
@@ -129,7 +125,7 @@ fn draft_has_its_own(dee: TestClient) {
 // Saves a day with one scene, for Ann, and returns the three lines of her mail.
 fn mailed_to_ann(dee: TestClient, date: Str, start: Str) -> List<Text> {
   since = checkpoint()
-  _ = dee.put("/days/{date}", day_with([scene("1", start, "Pub", "ann")]))
+  _ = dee.put("/days/{date}", breakdown([ann, bo, cy, di], [scene("1", start, "Pub", [ann])]))
   expect mailed(since) == ["ann"]
   copy details(since, "ann")[1..4]
 }
@@ -163,9 +159,8 @@ fn each_has_its_own_offset(dee: TestClient) {
 // Ann's call is at 08:00, whatever her minutes are.
 fn called_at_eight(makeup: Int, wardrobe: Int) -> Text {
   lead = makeup + wardrobe
-  start = "2027-03-02T{(8 + lead / 60).zero_pad(2)}:{(lead % 60).zero_pad(2)}"
-  breakdown([scene("7", start, "Pub", "ann")])
-    .replace(`:60,"wardrobe_minutes":30`, ":{makeup},\"wardrobe_minutes\":{wardrobe}")
+  start = "{(8 + lead / 60).zero_pad(2)}:{(lead % 60).zero_pad(2)}"
+  one_scene([person("Ann", makeup, wardrobe)], uncalled: [bo, cy], at: start)
 }
 
 // This is the open question in NOTES.md.

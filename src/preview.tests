@@ -5,26 +5,24 @@ import ./testing/clients { admin, day_path, draft_path, preview_path, publish_dr
 import ./testing/downloads { day_changed, forecasts, marks }
 import ./testing/inbox { subjects }
 import ./testing/relay { pass_three_days }
-import ./testing/sample_days { breakdown, pub_then, scene }
+import ./testing/sample_days {
+  TestPerson, ann, ann_in, bo, breakdown, cy, one_scene, person, pub_then, scene,
+}
 
 with scenarios
-
-fn in_pub(people: Str) -> Text { breakdown([scene("7", "2027-03-02T09:30", "Pub", people)]) }
 
 test "a preview has both calls of all who are in the draft or on the sheet, by address" {
   with_server(() => {
     boss = admin()
-    _ = boss.put(day_path, in_pub("bo cy"))
+    _ = boss.put(day_path, one_scene([bo, cy], uncalled: [ann]))
     wait(5s)
     expect boss.get(preview_path).status() == 404
 
     // Bo is renamed but in no scene, and Cy's place is taken by Al.
-    _ = boss.put(
-      draft_path,
-      in_pub("cy").replace("Bo", "Bob").replace("Cy", "Al").replace("cy@", "al@"),
-    )
+    bob = TestPerson { ..bo, name: "Bob" }
+    _ = boss.put(draft_path, one_scene([person("Al")], uncalled: [ann, bob]))
     call = `{"time":"2027-03-02T09:30+01:00","location":"Pub","scenes":["7"]}`
-    bos_call = call.replace("09:30", "09:15")
+    bos_call = `{"time":"2027-03-02T09:15+01:00","location":"Pub","scenes":["7"]}`
     people = [
       `{"email":"al@example.com","name":"Al","current":null,"proposed":` + call,
       `{"email":"bo@example.com","name":"Bob","current":` + bos_call + `,"proposed":null`,
@@ -42,17 +40,17 @@ test "someone whose mail failed or wasn't confirmed is mailed by any revision, a
   with_server(() => {
     boss = admin()
     set_peer("smtp", trouble)
-    _ = boss.put(day_path, in_pub("ann"))
+    _ = boss.put(day_path, ann_in("Pub"))
     wait(5s)
     if trouble is :status(_) { pass_three_days() }
 
-    _ = boss.put(draft_path, in_pub("ann"))
+    _ = boss.put(draft_path, ann_in("Pub"))
     expect forecasts(boss) == ["Ann: no"]
-    _ = boss.put(draft_path, in_pub("ann").replace("Cy", "Cyd"))
+    _ = boss.put(draft_path, one_scene([ann], uncalled: [bo, TestPerson { ..cy, name: "Cyd" }]))
     expect forecasts(boss) == ["Ann: yes"]
 
     // If she's cut, she only needs telling if she may have had her call.
-    _ = boss.put(draft_path, in_pub(""))
+    _ = boss.put(draft_path, one_scene([], uncalled: [ann, bo, cy]))
     expect forecasts(boss) == [if trouble is :drop { "Ann: yes" } else { "Ann: no" }]
   })
 }
@@ -61,11 +59,11 @@ test "someone whose mail is waiting or in flight is a maybe, even if they're cut
   trouble = each(PeerResponse.down, PeerResponse.slow(20s))
   with_server(() => {
     boss = admin()
-    _ = boss.put(day_path, in_pub("ann bo"))
+    _ = boss.put(day_path, one_scene([ann, bo], uncalled: [cy]))
     wait(5s)
     set_peer("smtp", trouble)
-    _ = boss.put(day_path, in_pub("ann"))
-    _ = boss.put(draft_path, in_pub("ann"))
+    _ = boss.put(day_path, ann_in("Pub"))
+    _ = boss.put(draft_path, ann_in("Pub"))
     wait(2s)
     expect forecasts(boss) == ["Ann: no", "Bo: maybe"]
 
@@ -81,9 +79,10 @@ const cast: List<Text> = ["ann", "bo", "cy"]
 data Plan { is_early: Bool, renames: Bool, needs: [Bool; 3] }
 
 fn Plan.body(self) -> Text {
-  in_pub([0, 1, 2].filter(i => @needs[i]).map(i => cast[i]).join(" "))
-    .replace("09:30", if @is_early { "07:30" } else { "09:30" })
-    .replace("Ann", if @renames { "Anna" } else { "Ann" })
+  people = [TestPerson { ..ann, name: if @renames { "Anna" } else { "Ann" } }, bo, cy]
+  called = [0, 1, 2].filter(i => @needs[i]).map(i => people[i])
+  start = if @is_early { "07:30" } else { "09:30" }
+  breakdown(people, [scene("7", "2027-03-02T{start}", "Pub", called)])
 }
 
 table RelayState | response: PeerResponse {
@@ -208,7 +207,7 @@ test "whatever is saved, a preview says if the day isn't as it was when the draf
 
 test "a draft from an older release never says that the day has changed" {
   date = Date { year: 2027, month: 3, day: 2 }
-  day = Day(json.decode<BreakdownForm>(in_pub("ann")).read(date))
+  day = Day(json.decode<BreakdownForm>(ann_in("Pub")).read(date))
   var state = State {}
   state.drafts.put(date, Draft { number: 1, day })
   if each(false, true) { state.days.put(date, day) }

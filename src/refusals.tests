@@ -6,17 +6,15 @@ import server/scenarios {
 import ./testing/clients { admin, day_path, draft_path, with_relay_at, with_server }
 import ./testing/downloads { forecasts, marks }
 import ./testing/inbox { mailed, subjects }
-import ./testing/sample_days { breakdown, scene }
+import ./testing/sample_days { TestPerson, ann, ann_in, bo, cy, one_scene, person }
 
 with scenarios
-
-fn in_pub(people: Str) -> Text { breakdown([scene("7", "2027-03-02T09:30", "Pub", people)]) }
 
 test "a mail that met a sending limit goes out once the relay recovers" {
   with_server(() => {
     (boss, since) = (admin(), checkpoint())
     set_peer("smtp", :status(550))
-    _ = boss.put(day_path, in_pub("ann"))
+    _ = boss.put(day_path, ann_in("Pub"))
     expect mailed(since).is_empty()
 
     set_peer("smtp", :ok)
@@ -66,7 +64,7 @@ test "every refusal, at any step, is retried for three days, and the mail then g
   refused = conversation[..each(0..conversation.size)] + [refusals[each(0..refusals.size)]]
   with_relay_at("localhost:2525", () => {
     boss = admin()
-    _ = boss.put(day_path, in_pub("ann"))
+    _ = boss.put(day_path, ann_in("Pub"))
     _ = play_relay(refused)
     move_clock(71h + 50m)
     _ = play_relay(refused)
@@ -84,13 +82,13 @@ test "the mark follows the latest try, and counts as still trying" {
   with_server(() => {
     boss = admin()
     set_peer("smtp", :status(550))
-    for path in [day_path, draft_path] { _ = boss.put(path, in_pub("ann")) }
+    for path in [day_path, draft_path] { _ = boss.put(path, ann_in("Pub")) }
     wait(2s)
     expect marks(boss) == [refused_mark] and forecasts(boss) == ["Ann: maybe"]
     expect boss.post("{day_path}/resend", "").int_at("revision") == 1
 
     // A typo stays in sight while the day is revised.
-    expect boss.put(day_path, in_pub("ann").replace("Pub", "Cafe")).int_at("revision") == 2
+    expect boss.put(day_path, ann_in("Cafe")).int_at("revision") == 2
     power_loss()
     start([])
     expect marks(boss) == [refused_mark]
@@ -108,17 +106,19 @@ test "a refused address that's corrected leaves the sheet, and isn't tried again
   with_server(() => {
     (boss, since) = (admin(), checkpoint())
     set_peer("smtp", :status(550))
-    _ = boss.put(day_path, in_pub("ann").replace("ann@", "anm@"))
+    mistyped = TestPerson { ..ann, email: "anm@example.com" }
+    _ = boss.put(day_path, one_scene([mistyped], uncalled: [bo, cy]))
     wait(2s)
 
     set_peer("smtp", :ok)
-    _ = boss.put(day_path, in_pub("ann"))
+    _ = boss.put(day_path, ann_in("Pub"))
     wait(2m)
     expect mailed(since) == ["ann"] and marks(boss) == ["Ann: accepted"]
 
     // If it's called again, its new mail isn't marked by the old one's refusal.
     set_peer("smtp", :slow(20s))
-    _ = boss.put(day_path, in_pub("ann cy").replace("cy@", "anm@"))
+    new_owner = person("Cy", email: mistyped.email)
+    _ = boss.put(day_path, one_scene([ann, new_owner], uncalled: [bo]))
     wait(2s)
     expect marks(boss) == ["Ann: accepted", "Cy: NOT ACCEPTED: still trying"]
   })
@@ -130,11 +130,11 @@ test "whatever fails while a mail is refused, it goes once when the relay recove
     (boss, since) = (admin(), checkpoint())
     set_peer_behavior("smtp", Behavior { response: :status(550), path: "ann@example.com" })
     simulate(() => {
-      _ = boss.put(day_path, in_pub("ann"))
+      _ = boss.put(day_path, ann_in("Pub"))
       wait(2s)
     })
 
-    expect boss.put(day_path, in_pub("ann")).int_at("revision") == 1
+    expect boss.put(day_path, ann_in("Pub")).int_at("revision") == 1
     expect becomes_true(20m, () => marks(boss) == [refused_mark])
     set_peer("smtp", :ok)
     expect becomes_true(2m, () => marks(boss) == ["Ann: accepted"]) and mailed(since) == ["ann"]

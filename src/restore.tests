@@ -7,16 +7,14 @@ import ./testing/clients { admin, assistant_director, day_path, with_server }
 import ./testing/downloads { marks }
 import ./testing/inbox { mailed, subjects }
 import ./testing/relay { pass_three_days }
-import ./testing/sample_days { breakdown, scene }
+import ./testing/sample_days { ann, breakdown, cy, one_scene, person, scene }
 
 with scenarios
 
 const everyone_path = "/days/2027-03-02/mail-everyone"
 
-// Ann's call is 90 minutes before `start`, and Bo's and Cy's are at it.
-fn pub_scene(start: Str, people: Str) -> Text {
-  breakdown([scene("7", "2027-03-02T{start}", "Pub", people)]).replace(":15}", ":0}")
-}
+// His call is at the scene's start, as Cy's is.
+const bo = person("Bo", wardrobe: 0)
 
 fn save(client: TestClient, day: Str) -> Int {
   revision = client.put(day_path, day).int_at("revision")
@@ -34,10 +32,10 @@ fn with_files(f: nonblocking fn(edit Map<Text, List<u8>>)) {
 test "after a restore, mailing everyone replaces a call that the server has forgotten" {
   with_server(() => {
     (boss, since) = (admin(), checkpoint())
-    _ = save(boss, pub_scene("09:30", "ann"))
+    _ = save(boss, one_scene([ann], uncalled: [bo, cy]))
     var backup = Map<Text, List<u8>>()
     with_files(files => { backup = files })
-    _ = save(boss, pub_scene("07:30", "ann"))
+    _ = save(boss, one_scene([ann], uncalled: [bo, cy], at: "07:30"))
     with_files(files => { files = copy backup })
     expect marks(boss) == ["Ann: accepted"]
 
@@ -54,9 +52,9 @@ test "after a restore, mailing everyone replaces a call that the server has forg
 // Returns the admin, once Ann, Bo and Cy have been called, and Cy has been told that he's cut.
 fn cy_cut() -> TestClient {
   boss = admin()
-  expect save(boss, pub_scene("09:30", "ann bo cy")) == 1
+  expect save(boss, one_scene([ann, bo, cy])) == 1
   since = checkpoint()
-  expect save(boss, pub_scene("09:30", "ann bo")) == 2 and mailed(since) == ["cy"]
+  expect save(boss, one_scene([ann, bo], uncalled: [cy])) == 2 and mailed(since) == ["cy"]
   boss
 }
 
@@ -67,7 +65,7 @@ fn correction(revision: Int, headline: Str) -> Text {
 test "mailing everyone is a new revision, for all who were ever called on that day alone" {
   with_server(() => {
     boss = cy_cut()
-    _ = boss.put("/days/2027-03-01", pub_scene("01:30", "ann cy"))
+    _ = boss.put("/days/2027-03-01", one_scene([ann, cy], uncalled: [bo], at: "01:30"))
     wait(5s)
     (since, shown) = (checkpoint(), boss.get(day_path).body)
     reply = boss.post(everyone_path, "")
@@ -100,7 +98,8 @@ test "a mail to everyone stays due across a restart and a save, and has the late
     kill()
     start([])
     later = checkpoint()
-    expect save(boss, pub_scene("09:30", "ann bo").replace(":60", ":45")) == 5
+    quicker_ann = person("Ann", makeup: 45, wardrobe: 30)
+    expect save(boss, one_scene([quicker_ann, bo], uncalled: [cy])) == 5
     expect mailed(later) == ["ann"]
     expect subjects(later, "ann") == [correction(5, "call at 08:15 on Tue 2 Mar")]
 
@@ -116,8 +115,8 @@ test "someone whose mail is just going out is mailed again" {
   with_server(() => {
     (boss, since) = (admin(), checkpoint())
     set_peer("smtp", :slow(20s))
-    _ = save(boss, pub_scene("09:30", "ann"))
-    if is_cut { _ = save(boss, pub_scene("09:30", "")) }
+    _ = save(boss, one_scene([ann], uncalled: [bo, cy]))
+    if is_cut { _ = save(boss, one_scene([], uncalled: [ann, bo, cy])) }
     revision = boss.post(everyone_path, "").int_at("revision")
 
     // By now the relay has accepted the first mail, and not the second.
@@ -154,11 +153,11 @@ test "a mail to everyone that fails or isn't confirmed is marked, and goes with 
 test "someone who is first called after a mail to everyone gets a first mail, and nobody else any" {
   with_server(() => {
     boss = admin()
-    _ = save(boss, pub_scene("09:30", "ann"))
+    _ = save(boss, one_scene([ann], uncalled: [bo, cy]))
     _ = boss.post(everyone_path, "")
     wait(5s)
     since = checkpoint()
-    _ = save(boss, pub_scene("09:30", "ann bo"))
+    _ = save(boss, one_scene([ann, bo], uncalled: [cy]))
     expect mailed(since) == ["bo"]
     expect subjects(since, "bo")
       == ["Shoot of Tue 2 Mar 2027, revision 3: call at 09:30 on Tue 2 Mar"]
@@ -195,10 +194,10 @@ fn Plan.headline(self, name: Str) -> Text {
 }
 
 fn revise(client: TestClient, edit memory: Memory, plan: Plan) {
-  _ = save(
-    client,
-    pub_scene(if plan.is_early { "07:30" } else { "09:30" }, plan.people().join(" ")),
-  )
+  people = [ann, bo, cy]
+  called = [0, 1, 2].filter(i => plan.needs[i]).map(i => people[i])
+  at = if plan.is_early { "07:30" } else { "09:30" }
+  _ = save(client, breakdown(people, [scene("7", "2027-03-02T{at}", "Pub", called)]))
   memory.plan = plan
   memory.called.extend(plan.people())
 }

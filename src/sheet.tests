@@ -6,7 +6,9 @@ import ./testing/clients {
   add_account, assistant_director, day_path, draft_path, publish_draft, sheet_path, with_server,
 }
 import ./testing/downloads { marks }
-import ./testing/sample_days { breakdown, scene, usual_day }
+import ./testing/sample_days {
+  ann, bo, breakdown, cy, docks_scene, one_scene, person, scene, usual_day,
+}
 
 with scenarios
 
@@ -15,10 +17,16 @@ test "the office downloads the latest revision of a night shoot" {
     (dee, office) = (assistant_director("dee"), add_account("olga", "office"))
     expect office.get(sheet_path).status() == 404
     _ = dee.put(day_path, usual_day())
-    _ = dee.put(day_path, breakdown([
-      scene("3-4", "2027-03-03T00:30", "=Docks", "ann cy"),
-      scene("5", "2027-03-03T02:00", "Pub, upstairs", "bo cy"),
-    ]))
+    _ = dee.put(
+      day_path,
+      breakdown(
+        [ann, bo, cy],
+        [
+          scene("3-4", "2027-03-03T00:30", "=Docks", [ann, cy]),
+          scene("5", "2027-03-03T02:00", "Pub, upstairs", [bo, cy]),
+        ],
+      ),
+    )
     wait(5s)
 
     expect anonymous().get(sheet_path).status() == 401
@@ -45,7 +53,7 @@ test "those whom a revision affects are marked until their mail is accepted" {
 
     // Bo's scene is cut, which changes Cy's list too.
     set_peer("smtp", :down)
-    _ = dee.put(day_path, breakdown([scene("1", "2027-03-02T08:00", "Docks", "ann cy")]))
+    _ = dee.put(day_path, breakdown([ann, bo, cy], [docks_scene]))
     wait(5s)
     expect marks(dee)
       == ["Ann: accepted", "Cy: NOT ACCEPTED: still trying", "Bo: NOT ACCEPTED: still trying"]
@@ -65,9 +73,8 @@ test "a draft's sheet has a row for each of its calls, and leaves the day's shee
     expect office.get("{draft_path}/sheet.csv").status() == 404
 
     days_sheet = office.get(sheet_path).body
-    for _ in 0..2 {
-      _ = dee.put(draft_path, breakdown([scene("3-4", "2027-03-03T00:30", "=Docks", "cy ann")]))
-    }
+    night = breakdown([ann, bo, cy], [scene("3-4", "2027-03-03T00:30", "=Docks", [cy, ann])])
+    for _ in 0..2 { _ = dee.put(draft_path, night) }
 
     download = office.get("{draft_path}/sheet.csv")
     expect download.header("content-disposition").contains(`"draft-2-call-sheet-2027-03-02.csv"`)
@@ -86,8 +93,8 @@ test "a draft's sheet has a row for each of its calls, and leaves the day's shee
 test "a draft's rows are in the order that the day's will be, even where times and names tie" {
   with_server(() => {
     dee = assistant_director("dee")
-    day = breakdown([scene("7", "2027-03-02T09:30", "Pub", "ann bo cy")]).replace(":15}", ":0}")
-    _ = dee.put(draft_path, day.replace("Cy", "Al").replace("Bo", "Al").replace("bo@", "zed@"))
+    als = [person("Al", email: "zed@example.com"), person("Al", email: "cy@example.com")]
+    _ = dee.put(draft_path, one_scene([ann] + als))
     drafted = dee.get("{draft_path}/sheet.csv")
     _ = publish_draft(dee, draft: 1, revision: 0)
     for sheet in [drafted, dee.get(sheet_path)] {
@@ -101,10 +108,16 @@ test "an ordinary list of scenes has no apostrophe on either sheet" {
   with_server(() => {
     dee = assistant_director("dee")
     for path in [day_path, draft_path] {
-      _ = dee.put(path, breakdown([
-        scene("7", "2027-03-02T09:30", "Pub", "ann bo"),
-        scene("8", "2027-03-02T14:00", "Docks", "ann"),
-      ]))
+      _ = dee.put(
+        path,
+        breakdown(
+          [ann, bo, cy],
+          [
+            scene("7", "2027-03-02T09:30", "Pub", [ann, bo]),
+            scene("8", "2027-03-02T14:00", "Docks", [ann]),
+          ],
+        ),
+      )
       expect csv.rows(dee.get("{path}/sheet.csv").body, ',')[1..].map(row => copy row[8])
         == ["Sc. 7, 8", "Sc. 7"]
     }
@@ -114,7 +127,7 @@ test "an ordinary list of scenes has no apostrophe on either sheet" {
 // Returns the cell that a sheet has for these scenes.
 fn cell_for(scenes: [Text]) -> Text {
   date = Date { year: 2027, month: 3, day: 2 }
-  day = Day(json.decode<BreakdownForm>(breakdown([])).read(date))
+  day = Day(json.decode<BreakdownForm>(breakdown([ann, bo, cy], [])).read(date))
   call = Call { time: LocalTime { at: Moment.epoch(), utc_offset: 0 }, location: "Pub", scenes }
   line = Line { name: "Ann", email: "ann@example.com", call, status: none }
   var sheet = write(date, "1", day, [line])

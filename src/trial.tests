@@ -10,7 +10,7 @@ import ./main
 import ./testing/clients { admin, day_path, log_in, settings_for, with_relay_at }
 import ./testing/downloads { marks }
 import ./testing/inbox { mailed }
-import ./testing/sample_days { breakdown, scene, usual_day }
+import ./testing/sample_days { ann, bo, breakdown, cy, scene, usual_day }
 
 with scenarios
 
@@ -69,7 +69,8 @@ test "however it's started and stopped, data only ever serves as it first did" (
         boss = log_in(name)
         expect boss.get("/accounts").int_at("accounts.size") == accounts
         if run.saves {
-          _ = boss.put(day_path, breakdown([scene("{i}", "2027-03-02T09:30", "Pub", "ann")]))
+          day = breakdown([ann, bo, cy], [scene("{i}", "2027-03-02T09:30", "Pub", [ann])])
+          _ = boss.put(day_path, day)
           expect mailed(since).has("ann") != first.prints and marks(boss) == ["Ann: accepted"]
         }
       }

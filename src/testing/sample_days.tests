@@ -1,39 +1,83 @@
-// The breakdowns that tests send.
-import json
+// The breakdowns that tests send. These types aren't the server's own, so they can hold mistakes.
+import json { Json }
 
-// Returns a scene as JSON. `people` has names from `breakdown`, with spaces between them.
-pub fn scene(number: Str, start: Str, location: Str, people: Str) -> Text {
-  json.object()
-    .put("number", number)
-    .put("start", start)
-    .put("location", location)
-    .put("people", people.words().map(name => "{name}@example.com"))
-    .finish()
+pub data TestPerson { name: Text, email: Text, makeup_minutes: Int?, wardrobe_minutes: Int? }
+pub data TestScene { number: Text, start: Text, location: Text, people: List<Text> }
+data TestDay is Json { time_zone: Text, people: List<TestPerson>, scenes: List<TestScene> }
+
+// Ann is at ann@example.com, unless `email` says otherwise. Minutes that aren't given aren't sent.
+pub fn person(
+  name: Str,
+  makeup: Int? = none,
+  wardrobe: Int? = none,
+  email: Str? = none,
+) -> TestPerson {
+  TestPerson {
+    name,
+    email: email else "{name.lower_ascii()}@example.com",
+    makeup_minutes: makeup,
+    wardrobe_minutes: wardrobe,
+  }
 }
 
-// Returns a breakdown as JSON. Ann needs 90 minutes before a scene, Bo 15 and Cy none.
-pub fn breakdown(scenes: [Text]) -> Text {
-  """
-    \{"time_zone":"Europe/Berlin","people":[
-      \{"name":"Ann","email":"ann@example.com","makeup_minutes":60,"wardrobe_minutes":30},
-      \{"name":"Bo","email":"bo@example.com","wardrobe_minutes":15},
-      \{"name":"Cy","email":"cy@example.com"}
-    ],"scenes":[{scenes.join(",")}]}
-    """
+pub fn scene(number: Str, start: Str, location: Str, people: [TestPerson]) -> TestScene {
+  TestScene { number, start, location, people: people.map(it => it.email) }
 }
 
-// Ann and Cy start at the docks, and Bo joins Cy in the pub.
-pub fn usual_day() -> Text {
-  breakdown([
-    scene("1", "2027-03-02T08:00", "Docks", "ann cy"),
-    scene("2", "2027-03-02T11:00", "Pub", "bo cy"),
-  ])
+// Returns the body of a request that saves a day or a draft.
+pub fn breakdown(
+  people: [TestPerson],
+  scenes: [TestScene],
+  time_zone: Str = "Europe/Berlin",
+) -> Text {
+  json.encode(TestDay { time_zone, people, scenes })
 }
 
-// Only Ann goes on to the second scene, so moving it changes no call. Here Bo has no lead time.
-pub fn pub_then(location: Str, start: Str) -> Text {
-  breakdown([
-    scene("7", "2027-03-02T09:30", "Pub", "ann bo"),
-    scene("8", "2027-03-02T{start}", location, "ann"),
-  ]).replace(":15}", ":0}")
+pub const ann = person("Ann", makeup: 60, wardrobe: 30)
+pub const bo = person("Bo", wardrobe: 15)
+pub const cy = person("Cy")
+
+pub const docks_scene = scene("1", "2027-03-02T08:00", "Docks", [ann, cy])
+pub const pub_scene = scene("2", "2027-03-02T11:00", "Pub", [bo, cy])
+
+// Ann and Cy start at the docks, and Bo joins Cy in the pub. Pass the parts that differ from that.
+pub fn usual_day(
+  people: [TestPerson] = [ann, bo, cy],
+  first: TestScene = docks_scene,
+  second: TestScene = pub_scene,
+) -> Text {
+  breakdown(people, [first, second])
+}
+
+// Moves the usual day's second scene, which changes only Bo's call.
+pub fn bo_in(location: Str) -> Text { usual_day(second: TestScene { ..pub_scene, location }) }
+
+// Starts the usual day's second scene at this hour. Bo's call is a quarter of an hour before.
+pub fn bo_at(hour: Int) -> Text {
+  usual_day(second: TestScene { ..pub_scene, start: "2027-03-02T{hour}:00" })
+}
+
+// Returns a day that has only scene 7. Those who are `uncalled` are among its people, in no scene.
+pub fn one_scene(
+  called: [TestPerson],
+  uncalled: [TestPerson] = [],
+  at: Str = "09:30",
+  location: Str = "Pub",
+) -> Text {
+  breakdown(called + uncalled, [scene("7", "2027-03-02T{at}", location, called)])
+}
+
+// Only Ann has a call, which is at 08:00.
+pub fn ann_in(location: Str) -> Text { one_scene([ann], uncalled: [bo, cy], location: location) }
+
+// Ann and Bo start in the pub. Only Ann goes on to the second scene, so moving it changes no call.
+pub fn pub_then(location: Str, at: Str, first_number: Str = "7") -> Text {
+  ready_bo = person("Bo", wardrobe: 0)
+  breakdown(
+    [ann, ready_bo, cy],
+    [
+      scene(first_number, "2027-03-02T09:30", "Pub", [ann, ready_bo]),
+      scene("8", "2027-03-02T{at}", location, [ann]),
+    ],
+  )
 }
