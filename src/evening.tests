@@ -1,6 +1,5 @@
 // An evening's work on one date, from the first draft to the last. Each part goes on from the one
 // before it.
-import csv
 import server/scenarios {
   Behavior, TestClient, anonymous, checkpoint, kill, set_peer_behavior, start,
 }
@@ -8,7 +7,7 @@ import ./testing/clients {
   add_account, admin, assistant_director, day_path, draft_path, preview_path, publish_draft,
   sheet_path, with_server,
 }
-import ./testing/downloads { forecasts, marks }
+import ./testing/downloads { forecasts, marks, sheet_cells }
 import ./testing/inbox { mailed, subjects }
 import ./testing/sample_days { TestPerson, one_scene, person }
 
@@ -70,8 +69,7 @@ fn first_draft_mails_nobody(dee: TestClient) {
 
 fn office_checks_it() {
   office = add_account("olga", "office")
-  rows = csv.rows(office.get("{draft_path}/sheet.csv").body, ',')
-  expect rows[1..].map(row => "{row[1]}|{row[2]}|{row[5]}|{row[9]}") == [
+  expect sheet_cells(office, draft_path, ["Revision", "Name", "Call time", "Mail"]) == [
     "DRAFT 1|Ann|08:00|NOT PUBLISHED",
     "DRAFT 1|Bo|09:30|NOT PUBLISHED",
     "DRAFT 1|Cy|09:30|NOT PUBLISHED",

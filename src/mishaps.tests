@@ -1,11 +1,10 @@
 // An evening on which the relay refuses mail, and colleagues edit the same day. Each part goes on
 // from the one before it.
-import csv
 import server/scenarios {
   Behavior, TestClient, checkpoint, last_as_reply, set_peer, set_peer_behavior, start, wait,
 }
 import ./testing/clients { admin, day_path, draft_path, publish_draft, with_server }
-import ./testing/downloads { day_changed, forecasts, marks }
+import ./testing/downloads { day_changed, forecasts, marks, sheet_cells }
 import ./testing/inbox { mailed, subjects }
 import ./testing/relay { pass_three_days }
 import ./testing/sample_days { pub_then }
@@ -19,10 +18,6 @@ test "neither a sending limit nor a colleague's edit goes unnoticed" {
     preview_warns_of_a_direct_save(boss)
     only_the_named_draft_is_discarded(boss)
   })
-}
-
-fn scene_cells(client: TestClient, path: Str) -> List<Text> {
-  csv.rows(client.get("{path}/sheet.csv").body, ',')[1..].map(row => copy row[8])
 }
 
 fn refused_mail_is_retried(boss: TestClient) {
@@ -46,7 +41,7 @@ fn refused_mail_is_retried(boss: TestClient) {
   set_peer("smtp", :ok)
   later = checkpoint()
   expect boss.post("{day_path}/resend", "").int_at("revision") == 2 and mailed(later) == ["bo"]
-  expect scene_cells(boss, day_path) == ["Sc. 7, 8", "Sc. 7"]
+  expect sheet_cells(boss, day_path, ["Scenes"]) == ["Sc. 7, 8", "Sc. 7"]
   expect last_as_reply(since.outgoing_calls("MAIL ann@example.com")).body
     .contains("\nScenes: 7, 8\n")
 }
@@ -75,7 +70,7 @@ fn only_the_named_draft_is_discarded(boss: TestClient) {
   expect boss.put(draft_path, usual).int_at("draft") == 3 and day_changed(boss) == "false"
   renumbered = pub_then("Docks", "14:00", first_number: "3-4")
   expect boss.put(draft_path, renumbered).int_at("draft") == 4
-  expect scene_cells(boss, draft_path) == ["Sc. 3-4, 8", "Sc. 3-4"]
+  expect sheet_cells(boss, draft_path, ["Scenes"]) == ["Sc. 3-4, 8", "Sc. 3-4"]
 
   for etag in [`"draft-3"`, boss.get(day_path).header("etag")] {
     expect boss.with_header("if-match", etag).delete(draft_path).status() == 412

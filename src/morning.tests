@@ -1,5 +1,4 @@
 // The times for makeup, wardrobe and the set, as the mail and the sheets give them.
-import csv
 import tasks
 import server/scenarios {
   Behavior, Checkpoint, TestClient, becomes_true, checkpoint, last_as_reply, set_peer,
@@ -8,7 +7,7 @@ import server/scenarios {
 import ./testing/clients {
   admin, assistant_director, day_path, draft_path, publish_draft, sheet_path, with_server,
 }
-import ./testing/downloads { forecasts, marks }
+import ./testing/downloads { forecasts, marks, sheet_cells }
 import ./testing/inbox { mailed }
 import ./testing/sample_days { TestPerson, breakdown, one_scene, person, scene }
 
@@ -50,10 +49,9 @@ fn details(since: Checkpoint, name: Str) -> List<Text> {
 
 fn tuesday(label: Str, time: Str) -> Text { "{label}: Tuesday 2 March 2027, {time} (UTC+01:00)" }
 
-// Returns each row of the sheet as its name and its last three cells.
-fn last_cells(client: TestClient, path: Str) -> List<Text> {
-  csv.rows(client.get("{path}/sheet.csv").body, ',')[1..]
-    .map(row => "{row[2]}: {row[10..].join("|")}")
+// Returns each row of the sheet as its name and its three times.
+fn sheet_times(client: TestClient, path: Str) -> List<Text> {
+  sheet_cells(client, path, ["Name", "Makeup", "Wardrobe", "On set"])
 }
 
 fn mail_has_the_times_that_each_has(dee: TestClient) {
@@ -78,11 +76,11 @@ fn mail_has_the_times_that_each_has(dee: TestClient) {
 
 fn sheet_has_them_last(dee: TestClient) {
   expect dee.get(sheet_path).body.lines()[0].ends_with("Scenes,Mail,Makeup,Wardrobe,On set")
-  expect last_cells(dee, day_path) == [
-    "Ann: 2027-03-02T08:00+01:00|2027-03-02T09:00+01:00|2027-03-02T09:30+01:00",
-    "Di: 2027-03-02T08:45+01:00||2027-03-02T09:30+01:00",
-    "Cy: |2027-03-02T09:10+01:00|2027-03-02T09:30+01:00",
-    "Bo: ||2027-03-02T09:30+01:00",
+  expect sheet_times(dee, day_path) == [
+    "Ann|2027-03-02T08:00+01:00|2027-03-02T09:00+01:00|2027-03-02T09:30+01:00",
+    "Di|2027-03-02T08:45+01:00||2027-03-02T09:30+01:00",
+    "Cy||2027-03-02T09:10+01:00|2027-03-02T09:30+01:00",
+    "Bo|||2027-03-02T09:30+01:00",
   ]
 }
 
@@ -93,8 +91,10 @@ fn no_call_has_none(dee: TestClient) {
   expect mailed(since) == ["ann", "bo", "cy"]
   expect details(since, "ann")[1..4]
     == [tuesday("Makeup", "08:30"), tuesday("Wardrobe", "09:30"), tuesday("On set", "10:00")]
-  expect csv.rows(dee.get(sheet_path).body, ',')[4][2..].join("|")
-    == "Di|di@example.com||no call||||NOT ACCEPTED: still trying|||"
+  expect sheet_times(dee, day_path)[3] == "Di|||"
+  call_headings = ["Email", "Call date", "Call time", "Zone", "Location", "Scenes", "Mail"]
+  expect sheet_cells(dee, day_path, call_headings)[3]
+    == "di@example.com||no call||||NOT ACCEPTED: still trying"
 
   set_peer("smtp", :ok)
   wait(2m)
@@ -107,10 +107,10 @@ fn no_call_has_none(dee: TestClient) {
 fn draft_has_its_own(dee: TestClient) {
   since = checkpoint()
   _ = dee.put(draft_path, pub_then_docks("10:00", [bo, cy]))
-  expect last_cells(dee, draft_path)
-    .has("Ann: 2027-03-02T12:30+01:00|2027-03-02T13:30+01:00|2027-03-02T14:00+01:00")
-  expect last_cells(dee, day_path)
-    .has("Ann: 2027-03-02T08:30+01:00|2027-03-02T09:30+01:00|2027-03-02T10:00+01:00")
+  expect sheet_times(dee, draft_path)
+    .has("Ann|2027-03-02T12:30+01:00|2027-03-02T13:30+01:00|2027-03-02T14:00+01:00")
+  expect sheet_times(dee, day_path)
+    .has("Ann|2027-03-02T08:30+01:00|2027-03-02T09:30+01:00|2027-03-02T10:00+01:00")
 
   expect publish_draft(dee, draft: 1, revision: 2).status() == 200
   expect mailed(since) == ["ann"]
@@ -144,16 +144,16 @@ fn each_has_its_own_offset(dee: TestClient) {
     "Wardrobe: Sunday 28 March 2027, 01:45 (UTC+01:00)",
     "On set: Sunday 28 March 2027, 03:15 (UTC+02:00)",
   ]
-  expect last_cells(dee, "/days/2027-03-27")
-    == ["Ann: 2027-03-28T00:45+01:00|2027-03-28T01:45+01:00|2027-03-28T03:15+02:00"]
+  expect sheet_times(dee, "/days/2027-03-27")
+    == ["Ann|2027-03-28T00:45+01:00|2027-03-28T01:45+01:00|2027-03-28T03:15+02:00"]
 
   expect mailed_to_ann(dee, "2027-10-30", "2027-10-31T02:15+01:00") == [
     "Makeup: Sunday 31 October 2027, 01:45 (UTC+02:00)",
     "Wardrobe: Sunday 31 October 2027, 02:45 (UTC+02:00)",
     "On set: Sunday 31 October 2027, 02:15 (UTC+01:00)",
   ]
-  expect last_cells(dee, "/days/2027-10-30")
-    == ["Ann: 2027-10-31T01:45+02:00|2027-10-31T02:45+02:00|2027-10-31T02:15+01:00"]
+  expect sheet_times(dee, "/days/2027-10-30")
+    == ["Ann|2027-10-31T01:45+02:00|2027-10-31T02:45+02:00|2027-10-31T02:15+01:00"]
 }
 
 // Ann's call is at 08:00, whatever her minutes are.
@@ -177,8 +177,8 @@ test "a change to the times alone is on the sheet and in any later mail, but mai
     expect forecasts(dee) == ["Ann: no"]
     expect publish_draft(dee, draft: 1, revision: 1).int_at("revision") == 2
     expect mailed(since).is_empty() and marks(dee) == ["Ann: accepted"]
-    expect last_cells(dee, day_path)
-      == ["Ann: 2027-03-02T08:00+01:00|2027-03-02T{in_wardrobe}+01:00|2027-03-02T{on_set}+01:00"]
+    expect sheet_times(dee, day_path)
+      == ["Ann|2027-03-02T08:00+01:00|2027-03-02T{in_wardrobe}+01:00|2027-03-02T{on_set}+01:00"]
 
     _ = admin().post("{day_path}/mail-everyone", "")
     expect mailed(since) == ["ann"]

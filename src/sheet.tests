@@ -5,7 +5,7 @@ import ./local_time { LocalTime }
 import ./testing/clients {
   add_account, assistant_director, day_path, draft_path, publish_draft, sheet_path, with_server,
 }
-import ./testing/downloads { marks }
+import ./testing/downloads { cells_under, marks, sheet_cells }
 import ./testing/sample_days {
   ann, bo, breakdown, cy, docks_scene, one_scene, person, scene, usual_day,
 }
@@ -98,7 +98,7 @@ test "a draft's rows are in the order that the day's will be, even where times a
     drafted = dee.get("{draft_path}/sheet.csv")
     _ = publish_draft(dee, draft: 1, revision: 0)
     for sheet in [drafted, dee.get(sheet_path)] {
-      expect csv.rows(sheet.body, ',')[1..].map(row => copy row[3])
+      expect cells_under(sheet.body, ["Email"])
         == ["ann@example.com", "cy@example.com", "zed@example.com"]
     }
   })
@@ -118,8 +118,7 @@ test "an ordinary list of scenes has no apostrophe on either sheet" {
           ],
         ),
       )
-      expect csv.rows(dee.get("{path}/sheet.csv").body, ',')[1..].map(row => copy row[8])
-        == ["Sc. 7, 8", "Sc. 7"]
+      expect sheet_cells(dee, path, ["Scenes"]) == ["Sc. 7, 8", "Sc. 7"]
     }
   })
 }
@@ -131,7 +130,7 @@ fn cell_for(scenes: [Text]) -> Text {
   call = Call { time: LocalTime { at: Moment.epoch(), utc_offset: 0 }, location: "Pub", scenes }
   line = Line { name: "Ann", email: "ann@example.com", call, status: none }
   var sheet = write(date, "1", day, [line])
-  copy csv.rows(sheet.take_text(), ',')[1][8]
+  cells_under(sheet.take_text(), ["Scenes"])[0]
 }
 
 // Together, these make what a spreadsheet takes for a number, a date, a time or a truth value.

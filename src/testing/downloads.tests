@@ -3,9 +3,21 @@ import csv
 import server/scenarios { TestClient }
 import ./clients { preview_path, sheet_path }
 
-// Returns each row of the sheet as its name and its mark.
+// Returns each row of a sheet, as its cells under these headings.
+pub fn cells_under(sheet: Str, headings: [Str], separator: Str = "|") -> List<Text> {
+  rows = csv.rows(sheet, ',')
+  columns = headings.map(heading => rows[0].find(heading) else panic("a sheet has that heading"))
+  rows[1..].map(row => columns.map(column => copy row[column]).join(separator))
+}
+
+// Does the same for the sheet of the day or the draft at `path`.
+pub fn sheet_cells(client: TestClient, path: Str, headings: [Str]) -> List<Text> {
+  cells_under(client.get("{path}/sheet.csv").body, headings)
+}
+
+// Returns each row of the day's sheet as its name and its mark.
 pub fn marks(client: TestClient) -> List<Text> {
-  csv.rows(client.get(sheet_path).body, ',')[1..].map(row => "{row[2]}: {row[9]}")
+  cells_under(client.get(sheet_path).body, ["Name", "Mail"], separator: ": ")
 }
 
 pub fn day_changed(client: TestClient) -> Text { client.get(preview_path).json_at("day_changed") }
