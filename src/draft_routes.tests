@@ -1,8 +1,8 @@
 import tasks
-import server/scenarios { anonymous, checkpoint, kill, power_loss, start, wait }
+import server/scenarios { anonymous, checkpoint, kill, power_loss, start }
 import ./testing/clients {
-  add_account, admin, assistant_director, day_path, draft_path, preview_path, publish_draft,
-  sheet_path, with_server,
+  add_account, admin, assistant_director, day_path, draft_path, everyone_path, preview_path,
+  publish_draft, resend_path, save_day, sheet_path, with_server,
 }
 import ./testing/inbox { mailed }
 import ./testing/sample_days { TestScene, ann_in, bo, bo_in, cy, person, pub_scene, usual_day }
@@ -100,10 +100,9 @@ test "saving the day, resending and mailing everyone neither use nor change the 
     (boss, since) = (admin(), checkpoint())
     _ = boss.put(draft_path, usual_day())
     drafted = boss.get(draft_path)
-    _ = boss.put(day_path, ann_in("Pub"))
-    wait(5s)
-    expect boss.post("{day_path}/resend", "").int_at("revision") == 1
-    expect boss.post("{day_path}/mail-everyone", "").int_at("revision") == 2
+    _ = save_day(boss, ann_in("Pub"))
+    expect boss.post(resend_path, "").int_at("revision") == 1
+    expect boss.post(everyone_path, "").int_at("revision") == 2
     expect mailed(since) == ["ann", "ann"]
 
     kept = boss.get(draft_path)

@@ -4,8 +4,8 @@ import server/scenarios { becomes_true, checkpoint, move_clock, set_peer, wait }
 import ./testing/clients {
   admin, assistant_director, day_path, draft_path, publish_draft, with_server,
 }
-import ./testing/downloads { marks }
-import ./testing/inbox { mailed, subjects }
+import ./testing/downloads { has_mail_settled, marks }
+import ./testing/inbox { correction, mailed, subjects }
 import ./testing/sample_days { bo_in, usual_day }
 
 with scenarios
@@ -117,10 +117,10 @@ test "whatever fails, a publish happens wholly or not at all, and nobody is mail
     // So someone who got no answer can just send it again.
     expect publish_draft(dee, draft: 1, revision: 1).status()
       == if is_published { 404 } else { 200 }
-    expect becomes_true(20m, () => not marks(dee).any(mark => mark.ends_with("still trying")))
-    correction = "CORRECTION: Shoot of Tue 2 Mar 2027, revision 2: call at 10:45 on Tue 2 Mar"
+    expect becomes_true(20m, () => has_mail_settled(dee))
     if marks(dee).has("Bo: accepted") {
-      expect mailed(since) == ["bo"] and subjects(since, "bo") == [correction]
+      expect mailed(since) == ["bo"]
+      expect subjects(since, "bo") == [correction(2, "call at 10:45 on Tue 2 Mar")]
     } else {
       expect marks(dee).has("Bo: NOT ACCEPTED: may have been sent") and mailed(since) is [] | ["bo"]
     }

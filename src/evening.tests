@@ -1,14 +1,13 @@
 // An evening's work on one date, from the first draft to the last. Each part goes on from the one
 // before it.
-import server/scenarios {
-  Behavior, TestClient, anonymous, checkpoint, kill, set_peer_behavior, start,
-}
+import server/scenarios { TestClient, anonymous, checkpoint, kill, start }
 import ./testing/clients {
-  add_account, admin, assistant_director, day_path, draft_path, preview_path, publish_draft,
-  sheet_path, with_server,
+  add_account, admin, assistant_director, day_path, draft_path, everyone_path, preview_path,
+  publish_draft, sheet_path, with_server,
 }
 import ./testing/downloads { forecasts, marks, sheet_cells }
-import ./testing/inbox { mailed, subjects }
+import ./testing/inbox { correction, mailed, subject, subjects }
+import ./testing/relay { decline_mail_to }
 import ./testing/sample_days { TestPerson, one_scene, person }
 
 with scenarios
@@ -42,10 +41,6 @@ fn at_docks(anns_name: Str = "Ann") -> Text {
 
 fn call_at(time: Str) -> Text {
   `{"time":"2027-03-02T` + time + `+01:00","location":"Pub","scenes":["7"]}`
-}
-
-fn subject(revision: Int, headline: Str) -> Text {
-  "Shoot of Tue 2 Mar 2027, revision {revision}: {headline}"
 }
 
 fn first_draft_mails_nobody(dee: TestClient) {
@@ -110,10 +105,10 @@ fn second_draft_leaves_the_day_alone(dee: TestClient) {
     == [call_at("08:15"), call_at("09:30"), "null", call_at("09:30")]
   expect dee.get(sheet_path).body == sheet
 
-  expect admin().post("{day_path}/mail-everyone", "").int_at("revision") == 2
+  expect admin().post(everyone_path, "").int_at("revision") == 2
   expect mailed(since) == ["ann", "bo", "cy"]
   for (name, time) in [("ann", "08:00"), ("bo", "09:30"), ("cy", "09:30")] {
-    expect subjects(since, name) == ["CORRECTION: " + subject(2, "call at {time} on Tue 2 Mar")]
+    expect subjects(since, name) == [correction(2, "call at {time} on Tue 2 Mar")]
   }
 }
 
@@ -125,8 +120,8 @@ fn only_the_latest_is_published(dee: TestClient) {
   reply = publish_draft(dee, draft: 3, revision: 2)
   expect reply.status() == 200 and reply.int_at("revision") == 3
   expect mailed(since) == ["ann", "cy", "di"]
-  expect subjects(since, "ann") == ["CORRECTION: " + subject(3, "call at 08:15 on Tue 2 Mar")]
-  expect subjects(since, "cy") == ["CORRECTION: " + subject(3, "no call")]
+  expect subjects(since, "ann") == [correction(3, "call at 08:15 on Tue 2 Mar")]
+  expect subjects(since, "cy") == [correction(3, "no call")]
   expect subjects(since, "di") == [subject(3, "call at 09:30 on Tue 2 Mar")]
 }
 
@@ -138,8 +133,8 @@ const troubled: List<Text> = [
 
 // Returns the ETag of draft 4.
 fn preview_follows_troubled_mail(dee: TestClient) -> Text {
-  set_peer_behavior("smtp", Behavior { response: :status(451), path: "bo@example.com" })
-  set_peer_behavior("smtp", Behavior { response: :status(550), path: "di@example.com" })
+  decline_mail_to("bo@example.com", 451)
+  decline_mail_to("di@example.com", 550)
   since = checkpoint()
   expect dee.put(day_path, at_docks()).int_at("revision") == 4
   expect mailed(since) == ["ann"]

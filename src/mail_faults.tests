@@ -1,28 +1,19 @@
 // What happens to the mail when the relay, the disk or the server itself fails.
 import tasks
 import server/scenarios {
-  Checkpoint, TestClient, becomes_true, checkpoint, kill, listen_at, move_clock, power_loss,
-  send_sigterm, set_peer, start, wait, write_bytes,
+  becomes_true, checkpoint, kill, listen_at, move_clock, power_loss, send_sigterm, set_peer, start,
+  wait, write_bytes,
 }
 import ./testing/clients {
-  admin, assistant_director, day_path, sheet_path, with_relay_at, with_server,
+  admin, assistant_director, day_mailed, day_path, everyone_path, resend_path, sheet_path,
+  with_relay_at, with_server,
 }
-import ./testing/downloads { marks }
-import ./testing/inbox { mailed, subjects }
-import ./testing/relay { pass_three_days }
+import ./testing/downloads { bos_mark, has_mail_settled, marks }
+import ./testing/inbox { mailed, revisions_mailed, subjects }
+import ./testing/relay { conversation, pass_three_days }
 import ./testing/sample_days { ann_in, bo_at, usual_day }
 
 with scenarios
-
-// Returns a director whose usual day has been mailed.
-fn day_mailed() -> TestClient {
-  dee = assistant_director("dee")
-  _ = dee.put(day_path, usual_day())
-  wait(5s)
-  dee
-}
-
-fn bos_mark(dee: TestClient) -> Text { marks(dee)[2].trim_prefix("Bo: ") }
 
 test "after an outage, only the latest revision is mailed, and only if it differs" {
   last_hour = each(11, 13)
@@ -137,23 +128,24 @@ test "a relay that takes minutes to answer gets one copy, which is marked as acc
 
 // The usual relay is only slow to confirm, so this test plays one itself.
 test "a relay that takes 11 s over each reply gets the mail at the first try" {
-  conversation = [
-    ("220 relay", "EHLO"),
-    ("250-relay\r\n250 STARTTLS", "STARTTLS"),
-    ("220 go ahead", "EHLO"),
-    ("250 relay", "MAIL FROM"),
-    ("250 ok", "RCPT TO:<ann@example.com>"),
-    ("250 ok", "DATA"),
-    ("354 go ahead", "revision 1: call at 08:00"),
-    ("250 ok", "QUIT"),
+  // What the server should send after each line of the relay's `conversation`.
+  answers = [
+    "EHLO",
+    "STARTTLS",
+    "EHLO",
+    "MAIL FROM",
+    "RCPT TO:<ann@example.com>",
+    "DATA",
+    "revision 1: call at 08:00",
+    "QUIT",
   ]
   with_relay_at("localhost:2525", () => {
     listen_at("relay", 2525)
     dee = assistant_director("dee")
     _ = dee.put(day_path, ann_in("Pub"))
-    for (reply, next) in conversation {
+    for i, reply in conversation {
       wait(11s)
-      expect write_bytes("relay", "{reply}\r\n", 2s).body.contains(next)
+      expect write_bytes("relay", "{reply}\r\n", 2s).body.contains(answers[i])
     }
 
     expect becomes_true(5s, () => marks(dee) == ["Ann: accepted"])
@@ -171,9 +163,7 @@ test "a resend is a new revision, for just those whose mail failed or wasn't con
 
     set_peer("smtp", :ok)
     since = checkpoint()
-    for _ in 0..2 {
-      expect dee.post("{day_path}/resend", "").int_at("revision") == 3
-    }
+    for _ in 0..2 { expect dee.post(resend_path, "").int_at("revision") == 3 }
 
     expect mailed(since) == ["bo"] and revisions_mailed(since, "bo") == [3]
     expect bos_mark(dee) == "accepted"
@@ -189,16 +179,10 @@ test "a correction that wasn't confirmed is still a correction when it's resent"
 
     set_peer("smtp", :ok)
     since = checkpoint()
-    _ = dee.post("{day_path}/resend", "")
+    _ = dee.post(resend_path, "")
     wait(5s)
     expect subjects(since, "bo")
       == ["CORRECTION: Shoot of Tue 2 Mar 2027, revision 3: call at 11:45 on Tue 2 Mar"]
-  })
-}
-
-fn revisions_mailed(since: Checkpoint, name: Str) -> List<Int> {
-  subjects(since, name).map(subject => {
-    subject.cut_text("revision ").1?.cut(':').0.to_int() else panic("a subject has its revision")
   })
 }
 
@@ -233,18 +217,14 @@ test "whatever fails as everyone is mailed during a save, nobody is missed or ma
     (dee, boss, since) = (day_mailed(), admin(), checkpoint())
     replies = simulate(() => {
       both = tasks.map_index(2, i => {
-        if i == 0 {
-          boss.post("{day_path}/mail-everyone", "")
-        } else {
-          dee.put(day_path, bo_at(12))
-        }
+        if i == 0 { boss.post(everyone_path, "") } else { dee.put(day_path, bo_at(12)) }
       })
 
       wait(2s)
       both
     })
 
-    expect becomes_true(20m, () => not marks(dee).any(mark => mark.ends_with("still trying")))
+    expect becomes_true(20m, () => has_mail_settled(dee))
     for name in ["Ann", "Bo", "Cy"] {
       revisions = revisions_mailed(since, name.lower_ascii())
       for i in 1..revisions.size { expect revisions[i - 1] < revisions[i] }

@@ -1,6 +1,8 @@
-import server/scenarios { checkpoint, last_as_reply, set_peer, wait }
-import ./testing/clients { assistant_director, day_path, sheet_path, with_server }
-import ./testing/inbox { mailed, subjects }
+import server/scenarios { checkpoint, set_peer, wait }
+import ./testing/clients {
+  assistant_director, day_mailed, day_path, save_day, sheet_path, with_server,
+}
+import ./testing/inbox { last_mail, mailed, subjects }
 import ./testing/sample_days {
   TestPerson, TestScene, ann, bo, bo_at, bo_in, breakdown, cy, docks_scene, person, pub_scene,
   scene, usual_day,
@@ -16,7 +18,7 @@ test "everyone is mailed their own call, and nobody else's" {
     expect subjects(since, "ann")
       == ["Shoot of Tue 2 Mar 2027, revision 1: call at 06:30 on Tue 2 Mar"]
 
-    bos = last_as_reply(since.outgoing_calls("MAIL bo@example.com"))
+    bos = last_mail(since, "bo")
     expect bos.contains("Tuesday 2 March 2027, 10:45") and bos.contains("Location: Pub")
     expect not bos.contains("ann@") and not bos.contains("Docks")
   })
@@ -24,9 +26,7 @@ test "everyone is mailed their own call, and nobody else's" {
 
 // Returns who gets a correction when the usual day is changed to this.
 fn corrected_by(revised: Str) -> List<Text> {
-  dee = assistant_director("dee")
-  _ = dee.put(day_path, usual_day())
-  wait(5s)
+  dee = day_mailed()
   since = checkpoint()
   expect dee.put(day_path, revised).int_at("revision") == 2
   mailed(since)
@@ -62,12 +62,11 @@ test "scenes that swap places correct only the person who is in both" {
       scene("1", "2027-03-02T08:00", "Pub", [ann, cy]),
       scene("2", "2027-03-02T08:00", "Pub", [bo, cy]),
     )
-    _ = dee.put(day_path, breakdown([ann, bo, cy], [one, two]))
-    wait(5s)
+    _ = save_day(dee, breakdown([ann, bo, cy], [one, two]))
     since = checkpoint()
     _ = dee.put(day_path, breakdown([ann, bo, cy], [two, one]))
     expect mailed(since) == ["cy"]
-    expect last_as_reply(since.outgoing_calls("MAIL")).contains("Scenes: 2, 1")
+    expect last_mail(since, "cy").contains("Scenes: 2, 1")
   })
 }
 
@@ -77,10 +76,7 @@ test "someone who is cut is told once, and again if they're put back" {
     since = checkpoint()
     canceled = breakdown([ann, bo, cy], [])
     renamed = breakdown([ann, bo, TestPerson { ..cy, name: "Cyd" }], [])
-    for day in [usual_day(), canceled, renamed, usual_day()] {
-      _ = dee.put(day_path, day)
-      wait(5s)
-    }
+    for day in [usual_day(), canceled, renamed, usual_day()] { _ = save_day(dee, day) }
 
     expect subjects(since, "bo") == [
       "Shoot of Tue 2 Mar 2027, revision 1: call at 10:45 on Tue 2 Mar",
@@ -94,16 +90,14 @@ test "the same instant in another time zone is corrected to the date and time th
   with_server(() => {
     dee = assistant_director("dee")
     in_berlin = scene("1", "2027-03-03T09:30", "Docks", [ann])
-    _ = dee.put(day_path, breakdown([ann, bo, cy], [in_berlin]))
-    wait(5s)
+    _ = save_day(dee, breakdown([ann, bo, cy], [in_berlin]))
     since = checkpoint()
     moved = scene("1", "2027-03-03T00:30", "Docks", [ann])
     _ = dee.put(day_path, breakdown([ann, bo, cy], [moved], time_zone: "America/Los_Angeles"))
     expect mailed(since) == ["ann"]
     expect subjects(since, "ann")
       == ["CORRECTION: Shoot of Tue 2 Mar 2027, revision 2: call at 23:00 on Tue 2 Mar"]
-    expect last_as_reply(since.outgoing_calls("MAIL"))
-      .contains("Tuesday 2 March 2027, 23:00 (UTC-08:00)")
+    expect last_mail(since, "ann").contains("Tuesday 2 March 2027, 23:00 (UTC-08:00)")
     expect dee.get(sheet_path).body.contains(`"2027-03-02","23:00","UTC-08:00"`)
   })
 }

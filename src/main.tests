@@ -1,53 +1,42 @@
 // Tests of the whole server that make up their own requests.
 import server/access_test { Customer }
 import server/request_search
-import server/scenarios { anonymous, checkpoint, last_as_reply }
+import server/scenarios { anonymous, checkpoint }
 import server/two_worlds
 import ./testing/clients {
   add_account, admin, assistant_director, day_path, draft_path, preview_path, publish_draft,
   sheet_path, with_server,
 }
 import ./testing/downloads { marks }
-import ./testing/inbox { mailed }
-import ./testing/sample_days { TestPerson, ann, bo, bo_in, breakdown, cy, scene, usual_day }
+import ./testing/inbox { last_mail, mailed }
+import ./testing/sample_days { TestPerson, bo_in, breakdown, cast, clock, needed, scene, usual_day }
 
 with scenarios
 
 // The choices are few, so that a revision often leaves someone's day as it was.
 type Half = Int where 0 <= it <= 2
 data PlannedScene { number: Half, half_hours_later: Half, is_indoors: Bool, needs: [Bool; 3] }
-type Plan = List<PlannedScene> where it.size <= 3
-type Plans = List<Plan> where it.size <= 4
-
-const cast: List<TestPerson> = [ann, bo, cy]
+type NightPlan = List<PlannedScene> where it.size <= 3
+type NightPlans = List<NightPlan> where it.size <= 4
 
 // A scene of a night shoot. `start` is in minutes from the midnight before it.
 data NightScene { number: Text, start: Int, location: Text, people: List<TestPerson> }
 
-fn night_of(plan: Plan) -> List<NightScene> {
+fn night_of(plan: NightPlan) -> List<NightScene> {
   var night = List<NightScene>(), start = 23 * 60 + 30
   for planned in plan {
     number = "{planned.number}"
     if night.any(it => it.number == number) { continue }
     start += 30 * planned.half_hours_later
-    var people = List<TestPerson>()
-    for i, who in cast {
-      if planned.needs[i] { people.push(who) }
-    }
-
     night.push(NightScene {
       number,
       start,
       location: if planned.is_indoors { "Pub" } else { "Docks" },
-      people,
+      people: needed(planned.needs),
     })
   }
 
   night
-}
-
-fn clock(minutes: Int) -> Text {
-  "{(minutes / 60 % 24).zero_pad(2)}:{(minutes % 60).zero_pad(2)}"
 }
 
 fn time_line(label: Str, minutes: Int) -> Text {
@@ -71,7 +60,7 @@ fn expected_lines(night: [NightScene], who: TestPerson) -> List<Text> {
   ]
 }
 
-test "each revision of a night shoot mails exactly those whose day changed" (plans: Plans) {
+test "each revision of a night shoot mails exactly those whose day changed" (plans: NightPlans) {
   set_time_limit(5m)
   with_server(() => {
     dee = assistant_director("dee")
@@ -88,10 +77,10 @@ test "each revision of a night shoot mails exactly those whose day changed" (pla
       recipients = mailed(since)
       var affected = List<Text>()
       for who in cast {
-        (name, lines) = (who.name.lower_ascii(), expected_lines(night, who))
+        (name, lines) = (who.mailbox(), expected_lines(night, who))
         if last_mailed.get(who.email) == lines { continue }
         affected.push(name)
-        mail = last_as_reply(since.outgoing_calls("MAIL {name}@example.com"))
+        mail = last_mail(since, name)
         expect mail.body.contains(lines.join(""))
         last_mailed[who.email] = lines
       }

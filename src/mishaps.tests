@@ -1,12 +1,12 @@
 // An evening on which the relay refuses mail, and colleagues edit the same day. Each part goes on
 // from the one before it.
-import server/scenarios {
-  Behavior, TestClient, checkpoint, last_as_reply, set_peer, set_peer_behavior, start, wait,
+import server/scenarios { TestClient, checkpoint, set_peer, start, wait }
+import ./testing/clients {
+  admin, day_path, draft_path, everyone_path, publish_draft, resend_path, with_server,
 }
-import ./testing/clients { admin, day_path, draft_path, publish_draft, with_server }
 import ./testing/downloads { day_changed, forecasts, marks, sheet_cells }
-import ./testing/inbox { mailed, subjects }
-import ./testing/relay { pass_three_days }
+import ./testing/inbox { last_mail, mailed, subjects }
+import ./testing/relay { decline_mail_to, pass_three_days }
 import ./testing/sample_days { pub_then }
 
 with scenarios
@@ -27,10 +27,10 @@ fn refused_mail_is_retried(boss: TestClient) {
   refused = ["Ann", "Bo"].map(name => "{name}: NOT ACCEPTED: refused, still trying")
   expect mailed(since).is_empty() and marks(boss) == refused
   start([])
-  expect marks(boss) == refused and boss.post("{day_path}/resend", "").int_at("revision") == 1
+  expect marks(boss) == refused and boss.post(resend_path, "").int_at("revision") == 1
 
   set_peer("smtp", :ok)
-  set_peer_behavior("smtp", Behavior { response: :status(550), path: "bo@example.com" })
+  decline_mail_to("bo@example.com", 550)
   wait(2m)
   expect marks(boss) == ["Ann: accepted", refused[1]]
   pass_three_days()
@@ -40,16 +40,15 @@ fn refused_mail_is_retried(boss: TestClient) {
 
   set_peer("smtp", :ok)
   later = checkpoint()
-  expect boss.post("{day_path}/resend", "").int_at("revision") == 2 and mailed(later) == ["bo"]
+  expect boss.post(resend_path, "").int_at("revision") == 2 and mailed(later) == ["bo"]
   expect sheet_cells(boss, day_path, ["Scenes"]) == ["Sc. 7, 8", "Sc. 7"]
-  expect last_as_reply(since.outgoing_calls("MAIL ann@example.com")).body
-    .contains("\nScenes: 7, 8\n")
+  expect last_mail(since, "ann").body.contains("\nScenes: 7, 8\n")
 }
 
 fn preview_warns_of_a_direct_save(boss: TestClient) {
   expect boss.put(draft_path, pub_then("Docks", "15:00")).int_at("draft") == 1
   expect day_changed(boss) == "false"
-  expect boss.post("{day_path}/mail-everyone", "").int_at("revision") == 3
+  expect boss.post(everyone_path, "").int_at("revision") == 3
   expect day_changed(boss) == "false"
 
   wait(5s)

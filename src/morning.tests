@@ -1,15 +1,16 @@
 // The times for makeup, wardrobe and the set, as the mail and the sheets give them.
 import tasks
 import server/scenarios {
-  Behavior, Checkpoint, TestClient, becomes_true, checkpoint, last_as_reply, set_peer,
-  set_peer_behavior, wait,
+  Checkpoint, TestClient, becomes_true, checkpoint, last_as_reply, set_peer, wait,
 }
 import ./testing/clients {
-  admin, assistant_director, day_path, draft_path, publish_draft, sheet_path, with_server,
+  admin, assistant_director, day_path, draft_path, everyone_path, publish_draft, save_day,
+  sheet_path, with_server,
 }
 import ./testing/downloads { forecasts, marks, sheet_cells }
-import ./testing/inbox { mailed }
-import ./testing/sample_days { TestPerson, breakdown, one_scene, person, scene }
+import ./testing/inbox { last_mail, mailed, revision_in }
+import ./testing/relay { decline_mail_to }
+import ./testing/sample_days { TestPerson, breakdown, clock, one_scene, person, scene }
 
 with scenarios
 
@@ -43,8 +44,7 @@ fn pub_then_docks(start: Str, in_pub: [TestPerson]) -> Text {
 
 // Returns the lines of the person's latest mail, between the greeting and the revision.
 fn details(since: Checkpoint, name: Str) -> List<Text> {
-  mail = last_as_reply(since.outgoing_calls("MAIL {name}@example.com"))
-  mail.body.split_text("\n\n")[1].lines().map(line => copy line)
+  last_mail(since, name).body.split_text("\n\n")[1].lines().map(line => copy line)
 }
 
 fn tuesday(label: Str, time: Str) -> Text { "{label}: Tuesday 2 March 2027, {time} (UTC+01:00)" }
@@ -85,7 +85,7 @@ fn sheet_has_them_last(dee: TestClient) {
 }
 
 fn no_call_has_none(dee: TestClient) {
-  set_peer_behavior("smtp", Behavior { response: :status(451), path: "di@example.com" })
+  decline_mail_to("di@example.com", 451)
   since = checkpoint()
   _ = dee.put(day_path, pub_then_docks("10:00", [ann, bo, cy]))
   expect mailed(since) == ["ann", "bo", "cy"]
@@ -158,8 +158,7 @@ fn each_has_its_own_offset(dee: TestClient) {
 
 // Ann's call is at 08:00, whatever her minutes are.
 fn called_at_eight(makeup: Int, wardrobe: Int) -> Text {
-  lead = makeup + wardrobe
-  start = "{(8 + lead / 60).zero_pad(2)}:{(lead % 60).zero_pad(2)}"
+  start = clock(8 * 60 + makeup + wardrobe)
   one_scene([person("Ann", makeup, wardrobe)], uncalled: [bo, cy], at: start)
 }
 
@@ -169,8 +168,7 @@ test "a change to the times alone is on the sheet and in any later mail, but mai
     each((45, 45, "08:45", "09:30"), (60, 15, "09:00", "09:15"))
   with_server(() => {
     dee = assistant_director("dee")
-    _ = dee.put(day_path, called_at_eight(60, 30))
-    wait(5s)
+    _ = save_day(dee, called_at_eight(60, 30))
 
     (since, changed) = (checkpoint(), called_at_eight(makeup, wardrobe))
     _ = dee.put(draft_path, changed)
@@ -180,7 +178,7 @@ test "a change to the times alone is on the sheet and in any later mail, but mai
     expect sheet_times(dee, day_path)
       == ["Ann|2027-03-02T08:00+01:00|2027-03-02T{in_wardrobe}+01:00|2027-03-02T{on_set}+01:00"]
 
-    _ = admin().post("{day_path}/mail-everyone", "")
+    _ = admin().post(everyone_path, "")
     expect mailed(since) == ["ann"]
     expect details(since, "ann")[2..4]
       == [tuesday("Wardrobe", in_wardrobe), tuesday("On set", on_set)]
@@ -209,8 +207,7 @@ test "whatever fails as two directors revise a day, a mail has the times of the 
 
     expect becomes_true(20m, () => marks(directors[0]) != ["Ann: NOT ACCEPTED: still trying"])
     for mail in since.outgoing_calls("MAIL") {
-      n = mail.header("subject").cut_text("revision ").1?.cut(':').0.to_int()
-        else panic("a subject has its revision")
+      n = revision_in(mail.header("subject"))
       expect last_as_reply([mail]).body
         .contains("{tuesday("Wardrobe", "08:0{n}")}\n{tuesday("On set", "08:0{2 * n}")}\n")
     }

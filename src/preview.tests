@@ -1,12 +1,15 @@
 import server/scenarios { PeerResponse, becomes_true, checkpoint, set_peer, start, wait }
 import ./breakdown_form { BreakdownForm }
 import ./draft { Draft }
-import ./testing/clients { admin, day_path, draft_path, preview_path, publish_draft, with_server }
-import ./testing/downloads { day_changed, forecasts, marks }
+import ./testing/clients {
+  admin, day_path, draft_path, everyone_path, preview_path, publish_draft, resend_path, save_day,
+  with_server,
+}
+import ./testing/downloads { day_changed, forecasts, has_mail_settled }
 import ./testing/inbox { subjects }
-import ./testing/relay { pass_three_days }
+import ./testing/relay { RelayState, pass_three_days }
 import ./testing/sample_days {
-  TestPerson, ann, ann_in, bo, breakdown, cy, one_scene, person, pub_then, scene,
+  Plan, TestPerson, ann, ann_in, bo, cast, cy, one_scene, person, pub_then,
 }
 
 with scenarios
@@ -14,8 +17,7 @@ with scenarios
 test "a preview has both calls of all who are in the draft or on the sheet, by address" {
   with_server(() => {
     boss = admin()
-    _ = boss.put(day_path, one_scene([bo, cy], uncalled: [ann]))
-    wait(5s)
+    _ = save_day(boss, one_scene([bo, cy], uncalled: [ann]))
     expect boss.get(preview_path).status() == 404
 
     // Bo is renamed but in no scene, and Cy's place is taken by Al.
@@ -40,8 +42,7 @@ test "someone whose mail failed or wasn't confirmed is mailed by any revision, a
   with_server(() => {
     boss = admin()
     set_peer("smtp", trouble)
-    _ = boss.put(day_path, ann_in("Pub"))
-    wait(5s)
+    _ = save_day(boss, ann_in("Pub"))
     if trouble is :status(_) { pass_three_days() }
 
     _ = boss.put(draft_path, ann_in("Pub"))
@@ -59,8 +60,7 @@ test "someone whose mail is waiting or in flight is a maybe, even if they're cut
   trouble = each(PeerResponse.down, PeerResponse.slow(20s))
   with_server(() => {
     boss = admin()
-    _ = boss.put(day_path, one_scene([ann, bo], uncalled: [cy]))
-    wait(5s)
+    _ = save_day(boss, one_scene([ann, bo], uncalled: [cy]))
     set_peer("smtp", trouble)
     _ = boss.put(day_path, ann_in("Pub"))
     _ = boss.put(draft_path, ann_in("Pub"))
@@ -71,26 +71,6 @@ test "someone whose mail is waiting or in flight is a maybe, even if they're cut
     wait(2m)
     expect forecasts(boss) == ["Ann: no"]
   })
-}
-
-const cast: List<Text> = ["ann", "bo", "cy"]
-
-// `renames` changes the breakdown without changing any call.
-data Plan { is_early: Bool, renames: Bool, needs: [Bool; 3] }
-
-fn Plan.body(self) -> Text {
-  people = [TestPerson { ..ann, name: if @renames { "Anna" } else { "Ann" } }, bo, cy]
-  called = [0, 1, 2].filter(i => @needs[i]).map(i => people[i])
-  start = if @is_early { "07:30" } else { "09:30" }
-  breakdown(people, [scene("7", "2027-03-02T{start}", "Pub", called)])
-}
-
-table RelayState | response: PeerResponse {
-  working        | :ok
-  down           | :down
-  refusing       | :status(550)
-  silent         | :drop
-  slow           | :slow(20s)
 }
 
 type Action = revise(Plan) | resend | mail_everyone
@@ -111,8 +91,8 @@ test "whatever was mailed before, publishing mails each `yes` the call shown, an
       set_peer("smtp", step.relay.response, optional: true)
       _ = match step.action {
         :revise(plan) => boss.put(day_path, plan.body())
-        :resend => boss.post("{day_path}/resend", "")
-        :mail_everyone => boss.post("{day_path}/mail-everyone", "")
+        :resend => boss.post(resend_path, "")
+        :mail_everyone => boss.post(everyone_path, "")
       }
 
       wait(5s)
@@ -124,9 +104,9 @@ test "whatever was mailed before, publishing mails each `yes` the call shown, an
     wait(30s)
     set_peer("smtp", :ok, optional: true)
     revision = publish_draft(boss, 1, preview.int_at("revision")).int_at("revision")
-    expect becomes_true(10m, () => not marks(boss).any(mark => mark.ends_with("still trying")))
+    expect becomes_true(10m, () => has_mail_settled(boss))
 
-    var unlisted = Set.of(cast)
+    var unlisted = Set.of(cast.map(who => who.mailbox()))
     for i in 0..preview.int_at("people.size") {
       name = copy preview.text_at("people.{i}.email").cut('@').0
       _ = unlisted.swap_remove(name)
@@ -157,8 +137,7 @@ test "a preview warns of a direct save, even one that changed no call, until it'
     boss = admin()
     _ = boss.put(day_path, pub_then("Docks", "14:00"))
     _ = boss.put(draft_path, pub_then("Docks", "15:00"))
-    _ = boss.put(day_path, pub_then("Castle", "12:00"))
-    wait(5s)
+    _ = save_day(boss, pub_then("Castle", "12:00"))
     expect forecasts(boss) == ["Ann: no", "Bo: no"]
     expect day_changed(boss) == "true"
 
@@ -196,7 +175,7 @@ test "whatever is saved, a preview says if the day isn't as it was when the draf
             == if day is none { 201 } else { 200 }
           day = place
         }
-        :mail_everyone => { _ = boss.post("{day_path}/mail-everyone", "") }
+        :mail_everyone => { _ = boss.post(everyone_path, "") }
         :restart => start([])
       }
 

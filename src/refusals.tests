@@ -1,11 +1,12 @@
 // What happens to a mail that the relay refuses.
 import server/scenarios {
-  Behavior, PeerResponse, becomes_true, checkpoint, close, listen_at, move_clock, power_loss,
-  set_peer, set_peer_behavior, start, wait, write_bytes,
+  PeerResponse, becomes_true, checkpoint, close, listen_at, move_clock, power_loss, set_peer, start,
+  wait, write_bytes,
 }
-import ./testing/clients { admin, day_path, draft_path, with_relay_at, with_server }
+import ./testing/clients { admin, day_path, draft_path, resend_path, with_relay_at, with_server }
 import ./testing/downloads { forecasts, marks }
 import ./testing/inbox { mailed, subjects }
+import ./testing/relay { conversation, decline_mail_to }
 import ./testing/sample_days { TestPerson, ann, ann_in, bo, cy, one_scene, person }
 
 with scenarios
@@ -24,18 +25,6 @@ test "a mail that met a sending limit goes out once the relay recovers" {
     expect marks(boss) == ["Ann: accepted"]
   })
 }
-
-// What a relay says, from its greeting to its answer to a mail's last line.
-const conversation: List<Text> = [
-  "220 relay",
-  "250-relay\r\n250 STARTTLS",
-  "220 go ahead",
-  "250 relay",
-  "250 sender ok",
-  "250 recipient ok",
-  "354 go ahead",
-  "250 taken",
-]
 
 const refusals: List<Text> = [
   "421 4.3.2 Closing",
@@ -85,7 +74,7 @@ test "the mark follows the latest try, and counts as still trying" {
     for path in [day_path, draft_path] { _ = boss.put(path, ann_in("Pub")) }
     wait(2s)
     expect marks(boss) == [refused_mark] and forecasts(boss) == ["Ann: maybe"]
-    expect boss.post("{day_path}/resend", "").int_at("revision") == 1
+    expect boss.post(resend_path, "").int_at("revision") == 1
 
     // A typo stays in sight while the day is revised.
     expect boss.put(day_path, ann_in("Cafe")).int_at("revision") == 2
@@ -128,7 +117,7 @@ test "whatever fails while a mail is refused, it goes once when the relay recove
   set_time_limit(5m)
   with_server(() => {
     (boss, since) = (admin(), checkpoint())
-    set_peer_behavior("smtp", Behavior { response: :status(550), path: "ann@example.com" })
+    decline_mail_to("ann@example.com", 550)
     simulate(() => {
       _ = boss.put(day_path, ann_in("Pub"))
       wait(2s)

@@ -1,26 +1,20 @@
 // Restoring a backup, and mailing everyone afterwards.
 import server/scenarios {
-  Behavior, PeerResponse, TestClient, anonymous, becomes_true, checkpoint, kill, main_host,
-  send_sigterm, set_peer, set_peer_behavior, start, wait,
+  TestClient, anonymous, becomes_true, checkpoint, kill, main_host, send_sigterm, set_peer, start,
+  wait,
 }
-import ./testing/clients { admin, assistant_director, day_path, with_server }
+import ./testing/clients {
+  admin, assistant_director, day_path, everyone_path, resend_path, save_day, with_server,
+}
 import ./testing/downloads { marks }
-import ./testing/inbox { mailed, subjects }
-import ./testing/relay { pass_three_days }
-import ./testing/sample_days { ann, breakdown, cy, one_scene, person, scene }
+import ./testing/inbox { correction, mailed, subjects }
+import ./testing/relay { RelayState, decline_mail_to, pass_three_days }
+import ./testing/sample_days { Plan, ann, cy, needed, one_scene, person }
 
 with scenarios
 
-const everyone_path = "/days/2027-03-02/mail-everyone"
-
 // His call is at the scene's start, as Cy's is.
 const bo = person("Bo", wardrobe: 0)
-
-fn save(client: TestClient, day: Str) -> Int {
-  revision = client.put(day_path, day).int_at("revision")
-  wait(5s)
-  revision
-}
 
 // Stops the server, hands its files to `f`, and starts it again.
 fn with_files(f: nonblocking fn(edit Map<Text, List<u8>>)) {
@@ -32,10 +26,10 @@ fn with_files(f: nonblocking fn(edit Map<Text, List<u8>>)) {
 test "after a restore, mailing everyone replaces a call that the server has forgotten" {
   with_server(() => {
     (boss, since) = (admin(), checkpoint())
-    _ = save(boss, one_scene([ann], uncalled: [bo, cy]))
+    _ = save_day(boss, one_scene([ann], uncalled: [bo, cy]))
     var backup = Map<Text, List<u8>>()
     with_files(files => { backup = files })
-    _ = save(boss, one_scene([ann], uncalled: [bo, cy], at: "07:30"))
+    _ = save_day(boss, one_scene([ann], uncalled: [bo, cy], at: "07:30"))
     with_files(files => { files = copy backup })
     expect marks(boss) == ["Ann: accepted"]
 
@@ -52,14 +46,10 @@ test "after a restore, mailing everyone replaces a call that the server has forg
 // Returns the admin, once Ann, Bo and Cy have been called, and Cy has been told that he's cut.
 fn cy_cut() -> TestClient {
   boss = admin()
-  expect save(boss, one_scene([ann, bo, cy])) == 1
+  expect save_day(boss, one_scene([ann, bo, cy])) == 1
   since = checkpoint()
-  expect save(boss, one_scene([ann, bo], uncalled: [cy])) == 2 and mailed(since) == ["cy"]
+  expect save_day(boss, one_scene([ann, bo], uncalled: [cy])) == 2 and mailed(since) == ["cy"]
   boss
-}
-
-fn correction(revision: Int, headline: Str) -> Text {
-  "CORRECTION: Shoot of Tue 2 Mar 2027, revision {revision}: {headline}"
 }
 
 test "mailing everyone is a new revision, for all who were ever called on that day alone" {
@@ -77,7 +67,7 @@ test "mailing everyone is a new revision, for all who were ever called on that d
     expect marks(boss) == ["Ann: accepted", "Bo: accepted"] and boss.get(day_path).body == shown
 
     later = checkpoint()
-    expect boss.post("{day_path}/resend", "").int_at("revision") == 3
+    expect boss.post(resend_path, "").int_at("revision") == 3
     expect boss.post("/days/2027-03-01/resend", "").int_at("revision") == 1
     expect mailed(later).is_empty()
   })
@@ -89,7 +79,7 @@ test "a mail to everyone stays due across a restart and a save, and has the late
     _ = boss.post(everyone_path, "")
     wait(5s)
 
-    set_peer_behavior("smtp", Behavior { response: :status(451), path: "bo@example.com" })
+    decline_mail_to("bo@example.com", 451)
     since = checkpoint()
     expect boss.post(everyone_path, "").int_at("revision") == 4
     expect mailed(since) == ["ann", "cy"]
@@ -99,7 +89,7 @@ test "a mail to everyone stays due across a restart and a save, and has the late
     start([])
     later = checkpoint()
     quicker_ann = person("Ann", makeup: 45, wardrobe: 30)
-    expect save(boss, one_scene([quicker_ann, bo], uncalled: [cy])) == 5
+    expect save_day(boss, one_scene([quicker_ann, bo], uncalled: [cy])) == 5
     expect mailed(later) == ["ann"]
     expect subjects(later, "ann") == [correction(5, "call at 08:15 on Tue 2 Mar")]
 
@@ -115,8 +105,8 @@ test "someone whose mail is just going out is mailed again" {
   with_server(() => {
     (boss, since) = (admin(), checkpoint())
     set_peer("smtp", :slow(20s))
-    _ = save(boss, one_scene([ann], uncalled: [bo, cy]))
-    if is_cut { _ = save(boss, one_scene([], uncalled: [ann, bo, cy])) }
+    _ = save_day(boss, one_scene([ann], uncalled: [bo, cy]))
+    if is_cut { _ = save_day(boss, one_scene([], uncalled: [ann, bo, cy])) }
     revision = boss.post(everyone_path, "").int_at("revision")
 
     // By now the relay has accepted the first mail, and not the second.
@@ -135,7 +125,7 @@ test "a mail to everyone that fails or isn't confirmed is marked, and goes with 
   (trouble, mark) = each((RelayState.refusing, "failed"), (RelayState.silent, "may have been sent"))
   with_server(() => {
     boss = cy_cut()
-    set_peer("smtp", response(trouble))
+    set_peer("smtp", trouble.response)
     _ = boss.post(everyone_path, "")
     wait(2m)
     if trouble is :refusing { pass_three_days() }
@@ -143,7 +133,7 @@ test "a mail to everyone that fails or isn't confirmed is marked, and goes with 
 
     set_peer("smtp", :ok)
     since = checkpoint()
-    expect boss.post("{day_path}/resend", "").int_at("revision") == 4
+    expect boss.post(resend_path, "").int_at("revision") == 4
     expect mailed(since) == ["ann", "bo", "cy"]
     expect subjects(since, "bo") == [correction(4, "call at 09:30 on Tue 2 Mar")]
     expect marks(boss) == ["Ann: accepted", "Bo: accepted"]
@@ -153,11 +143,11 @@ test "a mail to everyone that fails or isn't confirmed is marked, and goes with 
 test "someone who is first called after a mail to everyone gets a first mail, and nobody else any" {
   with_server(() => {
     boss = admin()
-    _ = save(boss, one_scene([ann], uncalled: [bo, cy]))
+    _ = save_day(boss, one_scene([ann], uncalled: [bo, cy]))
     _ = boss.post(everyone_path, "")
     wait(5s)
     since = checkpoint()
-    _ = save(boss, one_scene([ann, bo], uncalled: [cy]))
+    _ = save_day(boss, one_scene([ann, bo], uncalled: [cy]))
     expect mailed(since) == ["bo"]
     expect subjects(since, "bo")
       == ["Shoot of Tue 2 Mar 2027, revision 3: call at 09:30 on Tue 2 Mar"]
@@ -175,38 +165,27 @@ test "only an admin mails everyone, and only about a day that there is" {
   })
 }
 
-const cast: List<Text> = ["ann", "bo", "cy"]
-
-data Plan { is_early: Bool, needs: [Bool; 3] }
-type RelayState = working | down | refusing | silent
 type Step = revise(Plan) | relay(RelayState) | three_days | back_up | restore
 type Steps = List<Step> where it.size <= 6
 
 // What the server's files should say: the latest plan, and who has ever been called.
 data Memory { plan: Plan, called: Set<Text> = Set() }
 
-fn Plan.people(self) -> List<Text> { [0, 1, 2].filter(i => @needs[i]).map(i => cast[i]) }
+fn expected_headline(plan: Plan, name: Str) -> Text {
+  if not needed(plan.needs).any(who => who.mailbox() == name) { return "no call" }
+  (early, late) = match name {
+    "ann" => ("06:00", "08:00")
+    "bo" => ("07:15", "09:15")
+    else => ("07:30", "09:30")
+  }
 
-fn Plan.headline(self, name: Str) -> Text {
-  if not @people().has(name) { return "no call" }
-  (anns, others) = if @is_early { ("06:00", "07:30") } else { ("08:00", "09:30") }
-  "call at {if name == "ann" { anns } else { others }} on Tue 2 Mar"
+  "call at {if plan.is_early { early } else { late }} on Tue 2 Mar"
 }
 
 fn revise(client: TestClient, edit memory: Memory, plan: Plan) {
-  people = [ann, bo, cy]
-  called = [0, 1, 2].filter(i => plan.needs[i]).map(i => people[i])
-  at = if plan.is_early { "07:30" } else { "09:30" }
-  _ = save(client, breakdown(people, [scene("7", "2027-03-02T{at}", "Pub", called)]))
+  _ = save_day(client, plan.body())
   memory.plan = plan
-  memory.called.extend(plan.people())
-}
-
-table response(state: RelayState) -> PeerResponse {
-  :working  => :ok
-  :down     => :down
-  :refusing => :status(550)
-  :silent   => :drop
+  memory.called.extend(needed(plan.needs).map(who => who.mailbox()))
 }
 
 test "whatever was mailed or forgotten, mailing everyone tells each what the sheet says" (
@@ -222,7 +201,7 @@ test "whatever was mailed or forgotten, mailing everyone tells each what the she
     for step in steps {
       match step {
         :revise(plan) => revise(boss, edit memory, plan)
-        :relay(state) => set_peer("smtp", response(state), optional: true)
+        :relay(state) => set_peer("smtp", state.response, optional: true)
         :three_days => pass_three_days()
         :back_up => {
           with_files(files => { backup = copy files })
@@ -249,7 +228,7 @@ test "whatever was mailed or forgotten, mailing everyone tells each what the she
     expect becomes_true(10m, () => marks(boss).all(mark => mark.ends_with(": accepted")))
     expect mailed(since) == memory.called.keys().sorted()
     for name in memory.called {
-      expect subjects(since, name) == [correction(revision, memory.plan.headline(name))]
+      expect subjects(since, name) == [correction(revision, expected_headline(memory.plan, name))]
     }
   })
 }

@@ -3,7 +3,8 @@ import server/scenarios { anonymous, set_peer, wait }
 import ./breakdown_form { BreakdownForm }
 import ./local_time { LocalTime }
 import ./testing/clients {
-  add_account, assistant_director, day_path, draft_path, publish_draft, sheet_path, with_server,
+  add_account, assistant_director, day_mailed, day_path, draft_path, publish_draft, save_day,
+  sheet_path, with_server,
 }
 import ./testing/downloads { cells_under, marks, sheet_cells }
 import ./testing/sample_days {
@@ -47,14 +48,11 @@ test "the office downloads the latest revision of a night shoot" {
 
 test "those whom a revision affects are marked until their mail is accepted" {
   with_server(() => {
-    dee = assistant_director("dee")
-    _ = dee.put(day_path, usual_day())
-    wait(5s)
+    dee = day_mailed()
 
     // Bo's scene is cut, which changes Cy's list too.
     set_peer("smtp", :down)
-    _ = dee.put(day_path, breakdown([ann, bo, cy], [docks_scene]))
-    wait(5s)
+    _ = save_day(dee, breakdown([ann, bo, cy], [docks_scene]))
     expect marks(dee)
       == ["Ann: accepted", "Cy: NOT ACCEPTED: still trying", "Bo: NOT ACCEPTED: still trying"]
     expect dee.get(sheet_path).body.contains(`"bo@example.com","","no call"`)
@@ -68,8 +66,7 @@ test "those whom a revision affects are marked until their mail is accepted" {
 test "a draft's sheet has a row for each of its calls, and leaves the day's sheet alone" {
   with_server(() => {
     (dee, office) = (assistant_director("dee"), add_account("olga", "office"))
-    _ = dee.put(day_path, usual_day())
-    wait(5s)
+    _ = save_day(dee, usual_day())
     expect office.get("{draft_path}/sheet.csv").status() == 404
 
     days_sheet = office.get(sheet_path).body

@@ -7,7 +7,7 @@ import server/scenarios {
 }
 import ./access { Role }
 import ./main
-import ./testing/clients { admin, day_path, log_in, settings_for, with_relay_at }
+import ./testing/clients { admin, day_path, everyone_path, log_in, settings_for, with_relay_at }
 import ./testing/downloads { marks }
 import ./testing/inbox { mailed }
 import ./testing/sample_days { ann, bo, breakdown, cy, scene, usual_day }
@@ -131,7 +131,7 @@ test "older data starts either way, and mailing everyone replaces its printed ma
     expect mailed(since).is_empty()
 
     start(["SMTP={mail_relay_address("smtp")}"])
-    expect boss.post("{day_path}/mail-everyone", "").int_at("revision") == 2
+    expect boss.post(everyone_path, "").int_at("revision") == 2
     expect mailed(since) == ["ann", "bo", "cy"]
 
     start(["SMTP=log"])

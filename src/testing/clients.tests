@@ -1,7 +1,8 @@
 // Runs the real server on a simulated network, disk and clock, and makes clients for it.
 import json
-import server/scenarios { Reply, TestClient, anonymous, as_user, mail_relay_address }
+import server/scenarios { Reply, TestClient, anonymous, as_user, mail_relay_address, wait }
 import ../main
+import ./sample_days { usual_day }
 
 pub fn with_server(scene: fn()) { with_relay_at(mail_relay_address("smtp"), scene) }
 
@@ -36,9 +37,25 @@ pub fn assistant_director(name: Str) -> TestClient { add_account(name, "assistan
 
 pub const day_path = "/days/2027-03-02"
 pub const sheet_path = "/days/2027-03-02/sheet.csv"
+pub const resend_path = "/days/2027-03-02/resend"
+pub const everyone_path = "/days/2027-03-02/mail-everyone"
 pub const draft_path = "/days/2027-03-02/draft"
 pub const preview_path = "/days/2027-03-02/draft/preview"
 
 pub fn publish_draft(client: TestClient, draft: Int, revision: Int) -> Reply {
   client.post("{draft_path}/publish", "\{\"draft\":{draft},\"revision\":{revision}}")
+}
+
+// Saves the day, lets its mail go out, and returns its revision.
+pub fn save_day(client: TestClient, day: Str) -> Int {
+  revision = client.put(day_path, day).int_at("revision")
+  wait(5s)
+  revision
+}
+
+// Returns a director whose usual day has been mailed.
+pub fn day_mailed() -> TestClient {
+  dee = assistant_director("dee")
+  _ = save_day(dee, usual_day())
+  dee
 }

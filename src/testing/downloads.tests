@@ -20,6 +20,14 @@ pub fn marks(client: TestClient) -> List<Text> {
   cells_under(client.get(sheet_path).body, ["Name", "Mail"], separator: ": ")
 }
 
+// Returns whether every mail for the day has been accepted, has failed or wasn't confirmed.
+pub fn has_mail_settled(client: TestClient) -> Bool {
+  not marks(client).any(mark => mark.ends_with("still trying"))
+}
+
+// On the usual day, his row is the last of three.
+pub fn bos_mark(dee: TestClient) -> Text { marks(dee)[2].trim_prefix("Bo: ") }
+
 pub fn day_changed(client: TestClient) -> Text { client.get(preview_path).json_at("day_changed") }
 
 // Returns each person in the preview as their name and whether they'd be mailed.

@@ -20,6 +20,14 @@ pub fn person(
   }
 }
 
+// Returns the name in their address, which is how the helpers in inbox.tests know them.
+pub fn TestPerson.mailbox(self) -> Text { @email.cut('@').0 }
+
+// Takes minutes from a midnight, and returns the time of day, as in 09:30.
+pub fn clock(minutes: Int) -> Text {
+  "{(minutes / 60 % 24).zero_pad(2)}:{(minutes % 60).zero_pad(2)}"
+}
+
 pub fn scene(number: Str, start: Str, location: Str, people: [TestPerson]) -> TestScene {
   TestScene { number, start, location, people: people.map(it => it.email) }
 }
@@ -36,6 +44,7 @@ pub fn breakdown(
 pub const ann = person("Ann", makeup: 60, wardrobe: 30)
 pub const bo = person("Bo", wardrobe: 15)
 pub const cy = person("Cy")
+pub const cast: List<TestPerson> = [ann, bo, cy]
 
 pub const docks_scene = scene("1", "2027-03-02T08:00", "Docks", [ann, cy])
 pub const pub_scene = scene("2", "2027-03-02T11:00", "Pub", [bo, cy])
@@ -80,4 +89,18 @@ pub fn pub_then(location: Str, at: Str, first_number: Str = "7") -> Text {
       scene("8", "2027-03-02T{at}", location, [ann]),
     ],
   )
+}
+
+// A day of one scene, for tests to generate. `needs` says which of the cast are in the scene, and
+// `renames` changes the breakdown without changing any call.
+pub data Plan { is_early: Bool, renames: Bool, needs: [Bool; 3] }
+
+pub fn needed(needs: [Bool; 3]) -> List<TestPerson> {
+  [0, 1, 2].filter(i => needs[i]).map(i => cast[i])
+}
+
+pub fn Plan.body(self) -> Text {
+  people = [TestPerson { ..ann, name: if @renames { "Anna" } else { "Ann" } }, bo, cy]
+  start = if @is_early { "07:30" } else { "09:30" }
+  breakdown(people, [scene("7", "2027-03-02T{start}", "Pub", needed(@needs))])
 }
