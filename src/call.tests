@@ -1,15 +1,15 @@
 import tzdata
 import ./breakdown { LeadMinutes, Scene }
-
-fn berlin() -> Zone { tzdata.load("Europe/Berlin") else panic("that's a zone") }
+import ./testing/sample_values { after_clock_change, berlin_time, zone_named }
 
 fn scene(number: Str, start: Str, location: Str, people: [Email]) -> Scene {
-  Scene { number, start: LocalTime.parse(berlin(), start), location, people: Set.of(people) }
+  Scene { number, start: berlin_time(start), location, people: Set.of(people) }
 }
 
 fn anns_call(take scenes: List<Scene>, makeup: LeadMinutes, wardrobe: LeadMinutes) -> Call? {
   ann = Person { name: "Ann", email: "ann", makeup_minutes: makeup, wardrobe_minutes: wardrobe }
-  all_calls(Breakdown { time_zone: "Europe/Berlin", people: [ann], scenes }, berlin()).get("ann")
+  breakdown = Breakdown { time_zone: "Europe/Berlin", people: [ann], scenes }
+  all_calls(breakdown, zone_named("Europe/Berlin")).get("ann")
 }
 
 fn call_time(start: Str, makeup: LeadMinutes, wardrobe: LeadMinutes) -> Text? {
@@ -41,8 +41,7 @@ fn call_time_in(time_zone: Str, start: LocalTime, lead: LeadMinutes) -> LocalTim
 }
 
 fn shown_in(time_zone: Str, start: Str, lead: LeadMinutes) -> Text {
-  local = tzdata.load(time_zone) else panic("that's a zone")
-  call_time_in(time_zone, LocalTime.parse(local, start), lead).iso()
+  call_time_in(time_zone, LocalTime.parse(zone_named(time_zone), start), lead).iso()
 }
 
 // These answers are from Python's zoneinfo.
@@ -64,11 +63,9 @@ test shown_in {
 
 test "in every zone, a call that's counted back over a clock change reads as the clocks do" {
   for name in tzdata.names() {
-    local = tzdata.load(name) else panic("that's a zone")
-    new_year = time.Date { year: 2027, month: 1, day: 1 }.start_of_day()
-    change = local.next_change(new_year) else new_year
+    local = zone_named(name)
+    start = after_clock_change(local)
     for lead in [0, 30, 31, 24 * 60] {
-      start = LocalTime.in_zone(local, change + 30m)
       call = call_time_in(name, start, LeadMinutes.of(lead) else panic("that's in range"))
       expect call.format("%F %R") == local.format("%F %R", start.at - 1m * lead)
       expect LocalTime.parse(local, call.iso()) == call

@@ -1,18 +1,7 @@
-import ./local_time { LocalTime }
-
-fn call_at(location: Str) -> Call {
-  Call { time: LocalTime { at: Moment.epoch(), utc_offset: 0 }, location, scenes: ["1"] }
-}
+import ./testing/sample_values { call_to, told }
 
 fn letter(revision: Revision, location: Str) -> Letter {
-  Letter { revision, call: call_at(location) }
-}
-
-fn told(take told: Letter, is_confirmed: Bool = true) -> Delivery {
-  var delivery = Delivery("Ann")
-  expect delivery.hand_over(told)
-  delivery.finish(is_confirmed)
-  delivery
+  Letter { revision, call: call_to(location) }
 }
 
 test "only a call that differs from the last one mailed is due" {
@@ -70,7 +59,7 @@ test "whatever the relay does, the status is true to the person's inbox" (steps:
   for step in steps {
     match step {
       :revise(place) => {
-        latest = Letter { revision: latest.revision + 1, call: place.map(it => call_at(it.name)) }
+        latest = Letter { revision: latest.revision + 1, call: place.map(it => call_to(it.name)) }
       }
       :mail_everyone => {
         latest.revision += 1

@@ -1,8 +1,6 @@
-import tzdata
+import ./testing/sample_values { berlin_time }
 
-fn berlin() -> Zone { tzdata.load("Europe/Berlin") else panic("that's a zone") }
-
-fn reread(text: Str) -> Text { LocalTime.parse(berlin(), text).iso() }
+fn reread(text: Str) -> Text { berlin_time(text).iso() }
 
 expect reread("2027-03-02T21:30") == "2027-03-02T21:30+01:00"
 expect reread("2027-07-02T21:30+02:00") == "2027-07-02T21:30+02:00"
@@ -20,7 +18,7 @@ expect reread("2027-10-31T02:30+02:00") == "2027-10-31T02:30+02:00"
 expect reread("2027-10-31T02:30+01:00") == "2027-10-31T02:30+01:00"
 
 // In UTC, that's still the day before.
-expect "{LocalTime.parse(berlin(), "2027-03-03T00:30").date()}" == "2027-03-03"
+expect "{berlin_time("2027-03-03T00:30").date()}" == "2027-03-03"
 
 const typed = "2027-11-12T10:35"
 

@@ -1,14 +1,8 @@
-import tzdata
 import ./call { Call }
-
-const date = Date { year: 2027, month: 3, day: 2 }
-
-fn in_berlin(time: Str) -> LocalTime {
-  LocalTime.parse(tzdata.load("Europe/Berlin") else panic("that's a zone"), time)
-}
+import ./testing/sample_values { berlin_time, date, told }
 
 fn call_at(time: Str) -> Call {
-  Call { time: in_berlin(time), location: "Docks", scenes: ["12A", "7"] }
+  Call { time: berlin_time(time), location: "Docks", scenes: ["12A", "7"] }
 }
 
 // Returns the mail for someone who goes straight to the set.
@@ -17,19 +11,12 @@ fn mail_of(to: Delivery, letter: Letter) -> Message {
   compose(date, to, letter, times)
 }
 
-fn told(take call: Call, is_confirmed: Bool) -> Delivery {
-  var delivery = Delivery("Ann")
-  expect delivery.hand_over(Letter { revision: 1, call })
-  delivery.finish(is_confirmed)
-  delivery
-}
-
 test "a first mail has the call's own date, the times, its location and the scenes" {
   call = call_at("2027-03-03T00:15")
   times = Times {
     makeup: call.time,
-    wardrobe: in_berlin("2027-03-03T01:15"),
-    on_set: in_berlin("2027-03-03T01:45"),
+    wardrobe: berlin_time("2027-03-03T01:15"),
+    on_set: berlin_time("2027-03-03T01:45"),
   }
 
   message = compose(date, Delivery("Ann"), Letter { revision: 1, call }, times)
@@ -52,14 +39,14 @@ test "a first mail has the call's own date, the times, its location and the scen
 
 test "a different call is a correction, and one that's sent again isn't" {
   call = call_at("2027-03-02T06:30")
-  ann = told(call, is_confirmed: false)
+  ann = told(Letter { revision: 1, call }, is_confirmed: false)
   expect mail_of(ann, Letter { revision: 2, call: call_at("2027-03-02T07:00") }).subject
     == "CORRECTION: Shoot of Tue 2 Mar 2027, revision 2: call at 07:00 on Tue 2 Mar"
   expect mail_of(ann, Letter { revision: 2, call }).subject.starts_with("Shoot of")
 }
 
 test "someone who is cut is told so" {
-  ann = told(call_at("2027-03-02T06:30"), is_confirmed: true)
+  ann = told(Letter { revision: 1, call: call_at("2027-03-02T06:30") })
   message = mail_of(ann, Letter { revision: 2, call: none })
   expect message.subject == "CORRECTION: Shoot of Tue 2 Mar 2027, revision 2: no call"
   expect message.text.contains("You're no longer called for this day.")

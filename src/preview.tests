@@ -1,5 +1,4 @@
 import server/scenarios { PeerResponse, becomes_true, checkpoint, set_peer, start, wait }
-import ./breakdown_form { BreakdownForm }
 import ./draft { Draft }
 import ./testing/clients {
   admin, day_path, draft_path, everyone_path, preview_path, publish_draft, resend_path, save_day,
@@ -11,6 +10,7 @@ import ./testing/relay { RelayState, pass_three_days }
 import ./testing/sample_days {
   Plan, TestPerson, ann, ann_in, bo, cast, cy, one_scene, person, pub_then,
 }
+import ./testing/sample_values { date, day_from }
 
 with scenarios
 
@@ -185,8 +185,7 @@ test "whatever is saved, a preview says if the day isn't as it was when the draf
 }
 
 test "a draft from an older release never says that the day has changed" {
-  date = Date { year: 2027, month: 3, day: 2 }
-  day = Day(json.decode<BreakdownForm>(ann_in("Pub")).read(date))
+  day = day_from(ann_in("Pub"))
   var state = State {}
   state.drafts.put(date, Draft { number: 1, day })
   if each(false, true) { state.days.put(date, day) }

@@ -1,7 +1,4 @@
-import json
 import server/scenarios { anonymous, set_peer, wait }
-import ./breakdown_form { BreakdownForm }
-import ./local_time { LocalTime }
 import ./testing/clients {
   add_account, assistant_director, day_mailed, day_path, draft_path, publish_draft, save_day,
   sheet_path, with_server,
@@ -10,6 +7,7 @@ import ./testing/downloads { cells_under, marks, sheet_cells }
 import ./testing/sample_days {
   ann, bo, breakdown, cy, docks_scene, one_scene, person, scene, usual_day,
 }
+import ./testing/sample_values { call_to, date, day_from }
 
 with scenarios
 
@@ -122,9 +120,8 @@ test "an ordinary list of scenes has no apostrophe on either sheet" {
 
 // Returns the cell that a sheet has for these scenes.
 fn cell_for(scenes: [Text]) -> Text {
-  date = Date { year: 2027, month: 3, day: 2 }
-  day = Day(json.decode<BreakdownForm>(breakdown([ann, bo, cy], [])).read(date))
-  call = Call { time: LocalTime { at: Moment.epoch(), utc_offset: 0 }, location: "Pub", scenes }
+  day = day_from(breakdown([ann, bo, cy], []))
+  call = Call { ..call_to("Pub"), scenes }
   line = Line { name: "Ann", email: "ann@example.com", call, status: none }
   var sheet = write(date, "1", day, [line])
   cells_under(sheet.take_text(), ["Scenes"])[0]

@@ -2,18 +2,11 @@
 // would notice if a rule were weakened or removed.
 import server/jobs { Queue }
 import ./breakdown { Breakdown, Person, Scene }
-import ./call { Call }
-import ./local_time { LocalTime }
 import ./day { Revision }
 import ./outbox { Outbox }
+import ./testing/sample_values { call_to, date, finished, sending }
 
-const date = Date { year: 2027, month: 3, day: 2 }
-
-const pub_call = Call {
-  time: LocalTime { at: Moment.epoch(), utc_offset: 0 },
-  location: "Pub",
-  scenes: ["1"],
-}
+const pub_call = call_to("Pub")
 
 fn empty_day(revision: Revision) -> Day {
   Day(Breakdown { time_zone: "UTC", people: [], scenes: [] }).as_revision(revision, Moment.epoch())
@@ -28,18 +21,6 @@ fn day_calling(email: Email, revision: Revision) -> Day {
 }
 
 const cut = Letter { revision: 2, call: none }
-
-fn sending(take delivery: Delivery, letter: Letter) -> Delivery {
-  var started = delivery
-  expect started.hand_over(letter)
-  started
-}
-
-fn finished(take delivery: Delivery, is_confirmed: Bool = true) -> Delivery {
-  var ended = delivery
-  ended.finish(is_confirmed)
-  ended
-}
 
 fn mailed(revision: Revision) -> Delivery {
   finished(sending(Delivery("Ann"), Letter { revision, call: pub_call }))

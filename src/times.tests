@@ -1,9 +1,7 @@
-import time
 import tzdata
 import ./breakdown { Breakdown, LeadMinutes, Scene }
 import ./day { Day }
-
-fn zone_named(name: Str) -> Zone { tzdata.load(name) else panic("that's a zone") }
+import ./testing/sample_values { after_clock_change, berlin_time, zone_named }
 
 fn ann(makeup: LeadMinutes, wardrobe: LeadMinutes) -> Person {
   Person { name: "Ann", email: "ann", makeup_minutes: makeup, wardrobe_minutes: wardrobe }
@@ -37,11 +35,7 @@ fn shown(times: Times) -> Text {
 }
 
 fn in_berlin(start: Str, makeup: LeadMinutes, wardrobe: LeadMinutes) -> Text {
-  day = day_of(
-    "Europe/Berlin",
-    LocalTime.parse(zone_named("Europe/Berlin"), start),
-    ann(makeup, wardrobe),
-  )
+  day = day_of("Europe/Berlin", berlin_time(start), ann(makeup, wardrobe))
   expect day.times_of(day.breakdown.zone(), each("bo", "nobody")) is none
   shown(day.times_of(day.breakdown.zone(), "ann") else panic("she has a call"))
 }
@@ -61,8 +55,7 @@ test in_berlin {
 test "in every zone, times that span a clock change read as the clocks do" {
   for name in tzdata.names() {
     local = zone_named(name)
-    new_year = time.Date { year: 2027, month: 1, day: 1 }.start_of_day()
-    start = LocalTime.in_zone(local, (local.next_change(new_year) else new_year) + 30m)
+    start = after_clock_change(local)
     for person in [ann(60, 29), ann(60, 30), ann(60, 31), ann(1440, 1440)] {
       wardrobe = start.at - 1m * person.wardrobe_minutes
       clocks = [wardrobe - 1m * person.makeup_minutes, wardrobe, start.at].map(
@@ -76,10 +69,7 @@ test "in every zone, times that span a clock change read as the clocks do" {
 
 // Lagos stands for a Berlin that has given up summer time since the day was saved.
 test "newer time zone data doesn't put the wardrobe time out of step with the others" {
-  (call, start) = (
-    LocalTime.parse(zone_named("Europe/Berlin"), "2027-07-02T08:00"),
-    LocalTime.parse(zone_named("Europe/Berlin"), "2027-07-02T09:30"),
-  )
+  (call, start) = (berlin_time("2027-07-02T08:00"), berlin_time("2027-07-02T09:30"))
   expect shown(Times(ann(60, 30), call, start, zone_named("Africa/Lagos")))
     == "02 08:00+02:00, 02 09:00+02:00, 02 09:30+02:00"
 }
