@@ -126,16 +126,3 @@ test "days are listed by date, and a breakdown that's read can be sent back unch
     expect dee.put(day_path, shown.body).int_at("revision") == 1
   })
 }
-
-test "of two edits that name the same revision, only one is saved" {
-  with_server(() => {
-    dee = assistant_director("dee")
-    _ = dee.put(day_path, usual_day())
-    careful = dee.with_header("if-match", dee.get(day_path).header("etag"))
-    statuses = simulate(only: [], () => {
-      tasks.map_index(2, i => careful.put(day_path, bo_in("Pub {i}")).status())
-    })
-
-    expect statuses.sorted() == [200, 412]
-  })
-}

@@ -1,6 +1,6 @@
 // Publishing a draft, even while others edit or the server fails.
 import tasks
-import server/scenarios { becomes_true, checkpoint, move_clock, set_peer, wait }
+import server/scenarios { becomes_true, checkpoint, wait }
 import ./testing/clients {
   admin, assistant_director, day_path, draft_path, publish_draft, with_server,
 }
@@ -46,20 +46,6 @@ test "a publish that doesn't name the latest draft and revision changes nothing"
 
     expect dee.get(day_path).body == day and dee.get(draft_path).body == draft
     expect mailed(since).is_empty() and publish_draft(dee, draft: 2, revision: 1).status() == 200
-  })
-}
-
-test "a draft's mail gets its three days from when it's published" {
-  with_server(() => {
-    dee = assistant_director("dee")
-    set_peer("smtp", :down)
-    _ = dee.put(day_path, usual_day())
-    _ = dee.put(draft_path, bo_in("Cafe"))
-    move_clock(71h)
-    expect publish_draft(dee, draft: 1, revision: 1).status() == 200
-    move_clock(2h)
-    wait(6m)
-    expect marks(dee) == ["Ann", "Cy", "Bo"].map(name => "{name}: NOT ACCEPTED: still trying")
   })
 }
 

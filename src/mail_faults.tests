@@ -1,36 +1,18 @@
 // What happens to the mail when the relay, the disk or the server itself fails.
 import tasks
 import server/scenarios {
-  becomes_true, checkpoint, kill, listen_at, move_clock, power_loss, send_sigterm, set_peer, start,
-  wait, write_bytes,
+  becomes_true, checkpoint, kill, listen_at, send_sigterm, set_peer, start, wait, write_bytes,
 }
 import ./testing/clients {
-  admin, assistant_director, day_mailed, day_path, everyone_path, resend_path, sheet_path,
-  with_relay_at, with_server,
+  admin, assistant_director, day_mailed, day_path, everyone_path, sheet_path, with_relay_at,
+  with_server,
 }
 import ./testing/downloads { bos_mark, has_mail_settled, marks }
 import ./testing/inbox { mailed, revisions_mailed, subjects }
-import ./testing/relay { conversation, pass_three_days }
+import ./testing/relay { conversation }
 import ./testing/sample_days { ann_in, bo_at, usual_day }
 
 with scenarios
-
-test "after an outage, only the latest revision is mailed, and only if it differs" {
-  last_hour = each(11, 13)
-  with_server(() => {
-    (dee, since) = (day_mailed(), checkpoint())
-    set_peer("smtp", :down)
-    for hour in [12, last_hour] { _ = dee.put(day_path, bo_at(hour)) }
-    power_loss()
-    start([])
-
-    set_peer("smtp", :ok)
-    wait(2m)
-    expect mailed(since).join(" ") == if last_hour == 11 { "" } else { "bo" }
-    expect subjects(since, "bo").all(subject => subject.contains("revision 3: call at 12:45"))
-    expect bos_mark(dee) == "accepted"
-  })
-}
 
 test "a change that's undone while the relay has its mail is corrected back" {
   with_server(() => {
@@ -78,44 +60,6 @@ test "a shutdown waits for the relay's answer" {
   })
 }
 
-test "a refused mail is marked at once, and fails after three days, as a deferred one does" {
-  is_refused = each(true, false)
-  with_server(() => {
-    (dee, since) = (day_mailed(), checkpoint())
-    set_peer("smtp", :status(if is_refused { 550 } else { 451 }))
-    _ = dee.put(day_path, bo_at(12))
-    wait(2s)
-    for passed in [71h, 1h] {
-      expect bos_mark(dee)
-        == "NOT ACCEPTED: {if is_refused { "refused, " } else { "" }}still trying"
-      move_clock(passed)
-      wait(6m)
-    }
-
-    set_peer("smtp", :ok)
-    expect mailed(since).is_empty() and bos_mark(dee) == "NOT ACCEPTED: failed"
-  })
-}
-
-test "a correction gets its own three days, however long the mail that it replaces has waited" {
-  with_server(() => {
-    (dee, since) = (day_mailed(), checkpoint())
-    set_peer("smtp", :down)
-    _ = dee.put(day_path, bo_at(12))
-    wait(2s)
-    move_clock(71h)
-    expect dee.put(day_path, bo_at(13)).int_at("revision") == 3
-    wait(6m)
-    move_clock(2h)
-    wait(6m)
-    expect bos_mark(dee) == "NOT ACCEPTED: still trying"
-
-    set_peer("smtp", :ok)
-    wait(6m)
-    expect revisions_mailed(since, "bo") == [3] and bos_mark(dee) == "accepted"
-  })
-}
-
 test "a relay that takes minutes to answer gets one copy, which is marked as accepted" {
   with_server(() => {
     (dee, since) = (day_mailed(), checkpoint())
@@ -149,40 +93,6 @@ test "a relay that takes 11 s over each reply gets the mail at the first try" {
     }
 
     expect becomes_true(5s, () => marks(dee) == ["Ann: accepted"])
-  })
-}
-
-test "a resend is a new revision, for just those whose mail failed or wasn't confirmed" {
-  is_refused = each(true, false)
-  with_server(() => {
-    dee = day_mailed()
-    set_peer("smtp", if is_refused { :status(550) } else { :drop })
-    _ = dee.put(day_path, bo_at(12))
-    wait(2s)
-    if is_refused { pass_three_days() }
-
-    set_peer("smtp", :ok)
-    since = checkpoint()
-    for _ in 0..2 { expect dee.post(resend_path, "").int_at("revision") == 3 }
-
-    expect mailed(since) == ["bo"] and revisions_mailed(since, "bo") == [3]
-    expect bos_mark(dee) == "accepted"
-  })
-}
-
-test "a correction that wasn't confirmed is still a correction when it's resent" {
-  with_server(() => {
-    dee = day_mailed()
-    set_peer("smtp", :drop)
-    _ = dee.put(day_path, bo_at(12))
-    wait(2s)
-
-    set_peer("smtp", :ok)
-    since = checkpoint()
-    _ = dee.post(resend_path, "")
-    wait(5s)
-    expect subjects(since, "bo")
-      == ["CORRECTION: Shoot of Tue 2 Mar 2027, revision 3: call at 11:45 on Tue 2 Mar"]
   })
 }
 

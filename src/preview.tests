@@ -146,6 +146,29 @@ test "a preview warns of a direct save, even one that changed no call, until it'
   })
 }
 
+test "the warning ignores mailing everyone, outlasts a restart, and doesn't stop a publish" {
+  with_server(() => {
+    boss = admin()
+    _ = save_day(boss, pub_then("Docks", "14:00"))
+    expect boss.put(draft_path, pub_then("Docks", "15:00")).int_at("draft") == 1
+    expect day_changed(boss) == "false"
+    expect boss.post(everyone_path, "").int_at("revision") == 2
+    expect day_changed(boss) == "false"
+
+    wait(5s)
+    expect boss.put(day_path, pub_then("Castle", "12:00")).int_at("revision") == 3
+    expect day_changed(boss) == "true" and forecasts(boss) == ["Ann: no", "Bo: no"]
+    expect boss.put(draft_path, pub_then("Docks", "15:00")).int_at("draft") == 2
+    start([])
+    expect day_changed(boss) == "true"
+
+    drafted = boss.get(draft_path).body
+    reply = publish_draft(boss, draft: 2, revision: 3)
+    expect reply.status() == 200 and reply.int_at("revision") == 4
+    expect boss.get(day_path).body == drafted
+  })
+}
+
 type Place = docks | castle | park
 type Edit = save_day(Place) | save_draft(Place) | discard | publish | mail_everyone | restart
 type Edits = List<Edit> where it.size <= 10

@@ -3,11 +3,13 @@ import server/scenarios {
   PeerResponse, becomes_true, checkpoint, close, listen_at, move_clock, power_loss, set_peer, start,
   wait, write_bytes,
 }
-import ./testing/clients { admin, day_path, draft_path, resend_path, with_relay_at, with_server }
-import ./testing/downloads { forecasts, marks }
+import ./testing/clients {
+  admin, day_mailed, day_path, draft_path, resend_path, with_relay_at, with_server,
+}
+import ./testing/downloads { bos_mark, forecasts, marks }
 import ./testing/inbox { mailed, subjects }
-import ./testing/relay { conversation, decline_mail_to }
-import ./testing/sample_days { TestPerson, ann, ann_in, bo, cy, one_scene, person }
+import ./testing/relay { conversation, decline_mail_to, pass_three_days }
+import ./testing/sample_days { TestPerson, ann, ann_in, bo, bo_at, cy, one_scene, person, pub_then }
 
 with scenarios
 
@@ -110,6 +112,51 @@ test "a refused address that's corrected leaves the sheet, and isn't tried again
     _ = boss.put(day_path, one_scene([ann, new_owner], uncalled: [bo]))
     wait(2s)
     expect marks(boss) == ["Ann: accepted", "Cy: NOT ACCEPTED: still trying"]
+  })
+}
+
+test "a refused mail is marked at once, and fails after three days, as a deferred one does" {
+  is_refused = each(true, false)
+  with_server(() => {
+    (dee, since) = (day_mailed(), checkpoint())
+    set_peer("smtp", :status(if is_refused { 550 } else { 451 }))
+    _ = dee.put(day_path, bo_at(12))
+    wait(2s)
+    for passed in [71h, 1h] {
+      expect bos_mark(dee)
+        == "NOT ACCEPTED: {if is_refused { "refused, " } else { "" }}still trying"
+      move_clock(passed)
+      wait(6m)
+    }
+
+    set_peer("smtp", :ok)
+    expect mailed(since).is_empty() and bos_mark(dee) == "NOT ACCEPTED: failed"
+  })
+}
+
+test "refused mail outlasts a restart, and what is still refused fails and can be resent" {
+  with_server(() => {
+    boss = admin()
+    since = checkpoint()
+    set_peer("smtp", :status(550))
+    _ = boss.put(day_path, pub_then("Docks", "14:00"))
+    refused = ["Ann", "Bo"].map(name => "{name}: NOT ACCEPTED: refused, still trying")
+    expect mailed(since).is_empty() and marks(boss) == refused
+    start([])
+    expect marks(boss) == refused and boss.post(resend_path, "").int_at("revision") == 1
+
+    set_peer("smtp", :ok)
+    decline_mail_to("bo@example.com", 550)
+    wait(2m)
+    expect marks(boss) == ["Ann: accepted", refused[1]]
+    pass_three_days()
+    expect marks(boss) == ["Ann: accepted", "Bo: NOT ACCEPTED: failed"]
+    expect subjects(since, "ann")
+      == ["Shoot of Tue 2 Mar 2027, revision 1: call at 08:00 on Tue 2 Mar"]
+
+    set_peer("smtp", :ok)
+    later = checkpoint()
+    expect boss.post(resend_path, "").int_at("revision") == 2 and mailed(later) == ["bo"]
   })
 }
 

@@ -1,11 +1,12 @@
-import server/scenarios { anonymous, set_peer, wait }
+import server/scenarios { anonymous, checkpoint, set_peer, wait }
 import ./testing/clients {
   add_account, assistant_director, day_mailed, day_path, draft_path, publish_draft, save_day,
   sheet_path, with_server,
 }
 import ./testing/downloads { cells_under, marks, sheet_cells }
+import ./testing/inbox { last_mail }
 import ./testing/sample_days {
-  ann, bo, breakdown, cy, docks_scene, one_scene, person, scene, usual_day,
+  ann, bo, breakdown, cy, docks_scene, one_scene, person, pub_then, scene, usual_day,
 }
 import ./testing/sample_values { call_to, date, day_from }
 
@@ -100,21 +101,17 @@ test "a draft's rows are in the order that the day's will be, even where times a
 }
 
 test "an ordinary list of scenes has no apostrophe on either sheet" {
+  first = each("7", "3-4")
   with_server(() => {
-    dee = assistant_director("dee")
+    (dee, since) = (assistant_director("dee"), checkpoint())
     for path in [day_path, draft_path] {
-      _ = dee.put(
-        path,
-        breakdown(
-          [ann, bo, cy],
-          [
-            scene("7", "2027-03-02T09:30", "Pub", [ann, bo]),
-            scene("8", "2027-03-02T14:00", "Docks", [ann]),
-          ],
-        ),
-      )
-      expect sheet_cells(dee, path, ["Scenes"]) == ["Sc. 7, 8", "Sc. 7"]
+      _ = dee.put(path, pub_then("Docks", "14:00", first_number: first))
+      expect sheet_cells(dee, path, ["Scenes"]) == ["Sc. {first}, 8", "Sc. {first}"]
     }
+
+    // A mail needs no label.
+    wait(5s)
+    expect last_mail(since, "ann").body.contains("\nScenes: {first}, 8\n")
   })
 }
 
