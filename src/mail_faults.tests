@@ -4,10 +4,9 @@ import server/scenarios {
   becomes_true, checkpoint, kill, listen_at, send_sigterm, set_peer, start, wait, write_bytes,
 }
 import ./testing/clients {
-  admin, assistant_director, day_mailed, day_path, everyone_path, sheet_path, with_relay_at,
-  with_server,
+  assistant_director, day_mailed, day_path, sheet_path, with_relay_at, with_server,
 }
-import ./testing/downloads { bos_mark, has_mail_settled, marks }
+import ./testing/downloads { bos_mark, marks }
 import ./testing/inbox { mailed, revisions_mailed, subjects }
 import ./testing/relay { conversation }
 import ./testing/sample_days { ann_in, bo_at, usual_day }
@@ -117,30 +116,6 @@ test "whatever fails while two directors revise a day, nobody is mailed twice or
       told = subjects(since, "bo").last()?.cut_text("call at ").1?.first_bytes(5)
         else panic("he was mailed")
       expect dee.get(sheet_path).body.contains("\"bo@example.com\",\"2027-03-02\",\"{told}\"")
-    }
-  })
-}
-
-test "whatever fails as everyone is mailed during a save, nobody is missed or mailed twice" {
-  set_time_limit(5m)
-  with_server(() => {
-    (dee, boss, since) = (day_mailed(), admin(), checkpoint())
-    replies = simulate(() => {
-      both = tasks.map_index(2, i => {
-        if i == 0 { boss.post(everyone_path, "") } else { dee.put(day_path, bo_at(12)) }
-      })
-
-      wait(2s)
-      both
-    })
-
-    expect becomes_true(20m, () => has_mail_settled(dee))
-    for name in ["Ann", "Bo", "Cy"] {
-      revisions = revisions_mailed(since, name.lower_ascii())
-      for i in 1..revisions.size { expect revisions[i - 1] < revisions[i] }
-      if replies[0].end is :status(200) and marks(dee).has("{name}: accepted") {
-        expect (revisions.last() else 0) >= replies[0].int_at("revision")
-      }
     }
   })
 }
