@@ -1,5 +1,5 @@
-// An evening's work on one date, from the first draft to the last. Each part goes on from the one
-// before it.
+// Drafting, previewing and publishing one date, from its first draft to its last. Each part goes on
+// from the one before it.
 import server/scenarios { TestClient, anonymous, checkpoint, kill, start }
 import ./testing/clients {
   add_account, admin, assistant_director, day_path, draft_path, everyone_path, preview_path,
