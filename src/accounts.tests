@@ -1,24 +1,9 @@
 import tasks
 import server/scenarios { anonymous, as_user }
-import ./testing/clients {
-  add_account, admin, assistant_director, day_path, resend_path, with_server,
-}
+import ./testing/clients { add_account, admin, assistant_director, day_path, with_server }
 import ./testing/sample_days { usual_day }
 
 with scenarios
-
-test "the office reads days, and a stranger does nothing" {
-  with_server(() => {
-    _ = assistant_director("dee").put(day_path, usual_day())
-    office = add_account("olga", "office")
-    expect office.put(day_path, usual_day()).status() == 403
-    expect office.post(resend_path, "").status() == 403
-    for path in ["/days", day_path] {
-      expect office.get(path).status() == 200
-      expect anonymous().get(path).status() == 401
-    }
-  })
-}
 
 test "only the admin adds and removes accounts" {
   with_server(() => {

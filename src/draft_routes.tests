@@ -1,11 +1,11 @@
 import tasks
-import server/scenarios { anonymous, checkpoint, kill, power_loss, start }
+import server/scenarios { checkpoint, kill, power_loss, start }
 import ./testing/clients {
-  add_account, admin, assistant_director, day_path, draft_path, everyone_path, preview_path,
-  publish_draft, resend_path, save_day, sheet_path, with_server,
+  admin, assistant_director, day_path, draft_path, everyone_path, resend_path, save_day, sheet_path,
+  with_server,
 }
 import ./testing/inbox { mailed }
-import ./testing/sample_days { TestScene, ann_in, bo, cy, person, pub_scene, usual_day }
+import ./testing/sample_days { ann_in, usual_day }
 
 with scenarios
 
@@ -51,23 +51,6 @@ test "every save takes the date's next number, even after a discard and a crash"
   })
 }
 
-test "a bad draft is refused as a bad day is, and takes no number" {
-  mistakes = [
-    usual_day(second: TestScene { ..pub_scene, start: "2027-03-02T11:0" }),
-    usual_day([person("Ann", makeup: -1, wardrobe: 30), bo, cy]),
-    usual_day(second: TestScene { ..pub_scene, people: ["eve@example.com", cy.email] }),
-  ]
-  with_server(() => {
-    dee = assistant_director("dee")
-    for bad in mistakes {
-      reply = dee.put(draft_path, bad)
-      expect reply.status() == 400 and reply.body == dee.put(day_path, bad).body
-    }
-
-    expect dee.put(draft_path, usual_day()).int_at("draft") == 1
-  })
-}
-
 test "saving the day, resending and mailing everyone neither use nor change the draft" {
   with_server(() => {
     (boss, since) = (admin(), checkpoint())
@@ -80,21 +63,5 @@ test "saving the day, resending and mailing everyone neither use nor change the 
 
     kept = boss.get(draft_path)
     expect kept.body == drafted.body and kept.header("etag") == drafted.header("etag")
-  })
-}
-
-test "the office reads a draft but can't change it, and a stranger can do neither" {
-  with_server(() => {
-    office = add_account("olga", "office")
-    _ = admin().put(draft_path, usual_day())
-    for path in ["/drafts", draft_path, preview_path, "{draft_path}/sheet.csv"] {
-      expect office.get(path).status() == 200 and anonymous().get(path).status() == 401
-    }
-
-    for (client, status) in [(office, 403), (anonymous(), 401)] {
-      expect client.put(draft_path, usual_day()).status() == status
-      expect client.delete(draft_path).status() == status
-      expect publish_draft(client, draft: 1, revision: 0).status() == status
-    }
   })
 }

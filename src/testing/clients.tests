@@ -1,8 +1,9 @@
 // Runs the real server on a simulated network, disk and clock, and makes clients for it.
 import json
+import server/access_test { Customer }
 import server/scenarios { Reply, TestClient, anonymous, as_user, mail_relay_address, wait }
 import ../main
-import ./sample_days { usual_day }
+import ./sample_days { bo_in, usual_day }
 
 pub fn with_server(scene: fn()) { with_relay_at(mail_relay_address("smtp"), scene) }
 
@@ -58,4 +59,22 @@ pub fn day_mailed() -> TestClient {
   dee = assistant_director("dee")
   _ = save_day(dee, usual_day())
   dee
+}
+
+// For the tests that make up their own requests. Everyone works on the one production, so their two
+// "customers" share everything.
+pub fn set_up(name: Str) -> Customer {
+  (director, office) = (assistant_director(name), add_account("{name}-office", "office"))
+  spare = assistant_director("{name}-spare")
+  _ = director.put(day_path, bo_in("{name}'s pub"))
+  revision = director.get("/days").int_at("days.0.revision")
+  _ = publish_draft(director, director.put(draft_path, usual_day()).int_at("draft"), revision)
+  _ = director.put(draft_path, bo_in("{name}'s cafe"))
+  Customer {
+    people: [director, office],
+    staff: [admin()],
+    staff_only: ["/accounts", "/accounts/*", "/days/:date/mail-everyone"],
+    refused: [(office, "POST PUT DELETE /days/*")],
+    leavers: [(spare, admin().new_request("DELETE", "/accounts/{name}-spare", ""))],
+  }
 }
