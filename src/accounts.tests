@@ -1,5 +1,5 @@
 import tasks
-import server/scenarios { anonymous, as_user }
+import server/scenarios { anonymous, as_user, kill, start }
 import ./testing/clients { add_account, admin, assistant_director, day_path, with_server }
 import ./testing/sample_days { usual_day }
 
@@ -149,5 +149,16 @@ test "a new password replaces the one that the admin chose" {
     expect assistant_director("dee").post("/password", change).status() == 200
     expect anonymous().post("/login", `{"name":"dee","password":"dee password"}`).status() == 401
     expect anonymous().post("/login", `{"name":"dee","password":"only dee knows"}`).status() == 200
+  })
+}
+
+test "logging out ends that session alone, even after a crash" {
+  with_server(() => {
+    (first, second) = (admin(), admin())
+    expect second.post("/logout", "").status() == 204
+
+    kill()
+    start([])
+    expect second.get("/days").status() == 401 and first.get("/days").status() == 200
   })
 }

@@ -3,8 +3,8 @@ import server/scenarios { checkpoint }
 import ./testing/clients { assistant_director, day_path, draft_path, with_server }
 import ./testing/inbox { mailed }
 import ./testing/sample_days {
-  TestPerson, TestScene, ann, bo, bo_in, breakdown, cy, docks_scene, person, pub_scene, scene,
-  usual_day,
+  TestPerson, TestScene, ann, bo, bo_in, breakdown, cy, docks_scene, one_scene, person, pub_scene,
+  scene, usual_day,
 }
 
 with scenarios
@@ -68,6 +68,26 @@ test "no name, scene number or location has a line break of any kind" {
       reply = dee.put(day_path, wrong)
       expect reply.status() == 400 and reply.text_at("field") == field
     }
+  })
+}
+
+test "a day has at most 1,000 people and 100 scenes, and a name 200 characters" {
+  crowd = List.filled_by(1_001, i => person("Extra{i}"))
+  scenes = List.filled_by(101, i => scene("{i}", "2027-03-02T09:30", "Pub", [ann]))
+  mistakes = [
+    (breakdown(crowd, []), "people"),
+    (breakdown([ann], scenes), "scenes"),
+    (one_scene([TestPerson { ..ann, name: "é".repeat(201) }]), "people[0].name"),
+  ]
+  with_server(() => {
+    dee = assistant_director("dee")
+    for (wrong, field) in mistakes {
+      reply = dee.put(day_path, wrong)
+      expect reply.status() == 400 and reply.text_at("field") == field
+    }
+
+    longest = dee.put(day_path, one_scene([TestPerson { ..ann, name: "é".repeat(200) }]))
+    expect longest.status() == 201 and longest.int_at("revision") == 1
   })
 }
 

@@ -1,13 +1,13 @@
 // Who is mailed when a day is revised.
-import server/scenarios { checkpoint }
+import server/scenarios { checkpoint, wait }
 import ./testing/clients {
-  assistant_director, day_mailed, day_path, save_day, sheet_path, with_server,
+  admin, assistant_director, day_mailed, day_path, save_day, sheet_path, with_server,
 }
 import ./testing/downloads { marks }
-import ./testing/inbox { last_mail, mailed, subjects }
+import ./testing/inbox { correction, last_mail, mailed, subjects }
 import ./testing/sample_days {
   TestPerson, TestScene, ann, bo, bo_at, bo_in, breakdown, cast, clock, cy, docks_scene, needed,
-  person, pub_scene, scene, usual_day,
+  one_scene, person, pub_scene, scene, usual_day,
 }
 
 with scenarios
@@ -87,6 +87,38 @@ test "the same instant in another time zone is corrected to the date and time th
       == ["CORRECTION: Shoot of Tue 2 Mar 2027, revision 2: call at 23:00 on Tue 2 Mar"]
     expect last_mail(since, "ann").contains("Tuesday 2 March 2027, 23:00 (UTC-08:00)")
     expect dee.get(sheet_path).body.contains(`"2027-03-02","23:00","UTC-08:00"`)
+  })
+}
+
+test "a new name at the same address mails nobody, and is on the sheet and in the next correction" {
+  bea = TestPerson { ..ann, name: "Bea" }
+  with_server(() => {
+    boss = admin()
+    _ = save_day(boss, one_scene([ann]))
+    since = checkpoint()
+    expect save_day(boss, one_scene([bea])) == 2
+    expect mailed(since).is_empty() and marks(boss) == ["Bea: accepted"]
+
+    expect save_day(boss, one_scene([bea], location: "Docks")) == 3
+    expect subjects(since, "ann") == [correction(3, "call at 08:00 on Tue 2 Mar")]
+    sent = last_mail(since, "ann")
+    expect sent.header("to") == "Bea <ann@example.com>" and sent.body.starts_with("Bea,\n")
+  })
+}
+
+test "a day that has passed is mailed and corrected like any other" {
+  with_server(() => {
+    (boss, since) = (admin(), checkpoint())
+    for (at, status) in [("09:30", 201), ("10:00", 200)] {
+      day = breakdown([ann], [scene("7", "2020-03-02T{at}", "Pub", [ann])])
+      expect boss.put("/days/2020-03-02", day).status() == status
+      wait(5s)
+    }
+
+    expect subjects(since, "ann") == [
+      "Shoot of Mon 2 Mar 2020, revision 1: call at 08:00 on Mon 2 Mar",
+      "CORRECTION: Shoot of Mon 2 Mar 2020, revision 2: call at 08:30 on Mon 2 Mar",
+    ]
   })
 }
 

@@ -6,7 +6,7 @@ import ./testing/clients {
 }
 import ./testing/downloads { has_mail_settled, marks }
 import ./testing/inbox { correction, mailed, subjects }
-import ./testing/sample_days { bo_in, usual_day }
+import ./testing/sample_days { ann_in, bo_in, usual_day }
 
 with scenarios
 
@@ -46,6 +46,23 @@ test "a publish that doesn't name the latest draft and revision changes nothing"
 
     expect dee.get(day_path).body == day and dee.get(draft_path).body == draft
     expect mailed(since).is_empty() and publish_draft(dee, draft: 2, revision: 1).status() == 200
+  })
+}
+
+test "a stale publish or save says what's stale, and the draft comes first" {
+  with_server(() => {
+    boss = admin()
+    for location in ["Park", "Cafe", "Docks"] { _ = boss.put(day_path, ann_in(location)) }
+    _ = boss.put(draft_path, ann_in("Pub"))
+    refusals = [
+      (publish_draft(boss, draft: 2, revision: 3), "stale_draft"),
+      (publish_draft(boss, draft: 1, revision: 2), "stale_revision"),
+      (publish_draft(boss, draft: 2, revision: 2), "stale_draft"),
+      (boss.with_header("if-match", `"2"`).put(day_path, ann_in("Pub")), "stale_revision"),
+    ]
+    for (reply, code) in refusals {
+      expect reply.status() == 412 and reply.text_at("error") == code
+    }
   })
 }
 

@@ -1,7 +1,7 @@
-import server/scenarios { checkpoint, set_peer, wait }
-import ./testing/clients { assistant_director, day_path, with_server }
-import ./testing/inbox { last_mail, mailed, subjects }
-import ./testing/sample_days { ann, bo, breakdown, cy, scene, usual_day }
+import server/scenarios { checkpoint, set_peer, start, wait }
+import ./testing/clients { admin, assistant_director, day_path, with_server }
+import ./testing/inbox { last_mail, mailed, subject, subjects }
+import ./testing/sample_days { ann, bo, breakdown, cy, one_scene, scene, usual_day }
 
 with scenarios
 
@@ -33,5 +33,19 @@ test "someone who is waiting for two days' mail gets each day's own call" {
       "Shoot of Tue 2 Mar 2027, revision 1: call at 10:45 on Tue 2 Mar",
       "Shoot of Wed 3 Mar 2027, revision 1: call at 13:45 on Wed 3 Mar",
     ]
+  })
+}
+
+test "a mail is from the production, and to the person by name" {
+  with_server(() => {
+    start(["PRODUCTION=Night Film"])
+    since = checkpoint()
+    _ = admin().put(day_path, one_scene([ann]))
+    expect mailed(since) == ["ann"]
+
+    sent = last_mail(since, "ann")
+    expect sent.header("from") == "Night Film <calls@example.com>"
+    expect sent.header("to") == "Ann <ann@example.com>"
+    expect sent.header("subject") == subject(1, "call at 08:00 on Tue 2 Mar")
   })
 }

@@ -4,10 +4,11 @@ import server/scenarios {
   wait, write_bytes,
 }
 import ./testing/clients {
-  admin, day_mailed, day_path, draft_path, resend_path, with_relay_at, with_server,
+  admin, day_mailed, day_path, draft_path, everyone_path, resend_path, save_day, with_relay_at,
+  with_server,
 }
-import ./testing/downloads { bos_mark, forecasts, marks }
-import ./testing/inbox { mailed, subjects }
+import ./testing/downloads { bos_mark, forecasts, marks, sheet_cells }
+import ./testing/inbox { correction, mailed, subject, subjects }
 import ./testing/relay { conversation, decline_mail_to, pass_three_days }
 import ./testing/sample_days { TestPerson, ann, ann_in, bo, bo_at, cy, one_scene, person, pub_then }
 
@@ -112,6 +113,26 @@ test "a refused address that's corrected leaves the sheet, and isn't tried again
     _ = boss.put(day_path, one_scene([ann, new_owner], uncalled: [bo]))
     wait(2s)
     expect marks(boss) == ["Ann: accepted", "Cy: NOT ACCEPTED: still trying"]
+  })
+}
+
+test "mailing everyone brings a refused address back to the sheet, even once it's corrected" {
+  with_server(() => {
+    (boss, since) = (admin(), checkpoint())
+    decline_mail_to("anm@example.com", 550)
+    _ = save_day(boss, one_scene([TestPerson { ..ann, email: "anm@example.com" }]))
+    expect marks(boss) == [refused_mark]
+    expect save_day(boss, one_scene([ann])) == 2 and marks(boss) == ["Ann: accepted"]
+
+    expect boss.post(everyone_path, "").int_at("revision") == 3
+    wait(5s)
+    headline = "call at 08:00 on Tue 2 Mar"
+    expect subjects(since, "ann") == [subject(2, headline), correction(3, headline)]
+    expect sheet_cells(boss, day_path, ["Email", "Call time", "Scenes", "Mail"]) == [
+      "ann@example.com|08:00|Sc. 7|accepted",
+      "anm@example.com|no call||NOT ACCEPTED: refused, still trying",
+    ]
+    expect boss.post(resend_path, "").int_at("revision") == 3
   })
 }
 

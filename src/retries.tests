@@ -93,3 +93,9 @@ test "a correction that wasn't confirmed is still a correction when it's resent"
       == ["CORRECTION: Shoot of Tue 2 Mar 2027, revision 3: call at 11:45 on Tue 2 Mar"]
   })
 }
+
+test "a date that has no day can't be resent" {
+  with_server(() => {
+    expect day_mailed().post("/days/2027-03-09/resend", "").status() == 404
+  })
+}
