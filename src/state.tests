@@ -1,9 +1,10 @@
 // These tests break each rule in `State.rules` on purpose. The routes never do, so nothing else
 // would notice if a rule were weakened or removed.
 import server/jobs { Queue }
+import ./access { Role }
 import ./breakdown { Breakdown, Person, Scene }
 import ./day { Revision }
-import ./outbox { Outbox }
+import ./outbox { Outbox, Recipient }
 import ./testing/sample_values { call_to, date, finished, sending }
 
 const pub_call = call_to("Pub")
