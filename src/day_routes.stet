@@ -7,7 +7,7 @@ import server/verbs { Verbs }
 import ./access { AssistantDirector }
 import ./breakdown_form { BreakdownForm }
 import ./day { Day }
-import ./outbox
+import ./revisions
 import ./sheet
 import ./state { State, database }
 
@@ -62,8 +62,8 @@ fn save(
   date: Date,
   form: BreakdownForm,
 ) -> Response {
-  // What's published is the breakdown that was sent, on the date that it was sent for.
-  claim before outbox.publish(_, _, published_date, day) {
+  // What's saved is the breakdown that was sent, on the date that it was sent for.
+  claim before revisions.add(_, _, published_date, day) {
     published_date == date
       and any BreakdownForm.read(sent, read_date) returned breakdown {
         identical(sent, form) and read_date == date and identical(day.breakdown, breakdown)
@@ -77,41 +77,27 @@ fn save(
       fail error.new(412, "someone else has changed the day", code: "stale_revision")
     }
 
-    outbox.publish_if_changed(edit state, edit tx, date, edited)
-    reply_to_save(state, date, is_new_day: latest is none)
+    revisions.add_if_changed(edit state, edit tx, date, edited)
+    reply_with_revision(state, date, is_new_day: latest is none)
   })
 }
 
-pub fn reply_to_save(state: State, date: Date, is_new_day: Bool) -> Response {
-  summary = DaySummary { date, revision: state.revision(date) }
-  http.json_of(if is_new_day { 201 } else { 200 }, summary)
-}
-
-// Nobody is mailed twice for a revision, so another try for those whose mail failed or wasn't
-// confirmed takes a new one. Nobody else's call differs, so nobody else is mailed.
 fn resend(director: AssistantDirector, request: Request, date: Date) -> Response {
   database.write(request, director.caller, (state, tx) => {
-    day = error.found(state.days.get(date))
-    is_needed = state.deliveries.all().under(date).to_list().any((((_, email), delivery)) => {
-      delivery.status(day.letter_to(email)) is :failed | :unconfirmed
-    })
-
-    if not is_needed {
-      return http.json_of(200, DaySummary { date, revision: day.revision })
-    }
-
-    revision = day.revision + 1
-    outbox.publish(edit state, edit tx, date, day.as_revision(revision, tx.now))
-    http.json_of(200, DaySummary { date, revision })
+    revisions.resend(edit state, edit tx, date)
+    reply_with_revision(state, date)
   })
 }
 
 // For after a restore, when people may hold mail that the server has no record of.
 fn mail_everyone(admin: Staff<Text>, request: Request, date: Date) -> Response {
   database.write(request, admin, (state, tx) => {
-    day = error.found(state.days.get(date))
-    revision = day.revision + 1
-    outbox.publish_to_everyone(edit state, edit tx, date, day.as_revision(revision, tx.now))
-    http.json_of(200, DaySummary { date, revision })
+    revisions.mail_everyone(edit state, edit tx, date)
+    reply_with_revision(state, date)
   })
+}
+
+pub fn reply_with_revision(state: State, date: Date, is_new_day: Bool = false) -> Response {
+  summary = DaySummary { date, revision: state.revision(date) }
+  http.json_of(if is_new_day { 201 } else { 200 }, summary)
 }

@@ -107,6 +107,6 @@ fn publish(director: AssistantDirector, request: Request, date: Date, seen: Prev
   database.write(request, director.caller, (state, tx) => {
     is_new_day = not state.days.has(date)
     drafts.publish(edit state, edit tx, date, seen.draft, seen.revision)
-    day_routes.reply_to_save(state, date, is_new_day)
+    day_routes.reply_with_revision(state, date, is_new_day)
   })
 }

@@ -6,8 +6,8 @@ import ./access { Role }
 import ./breakdown { Email }
 import ./day { Day }
 import ./draft { Draft, DraftNumber, Origin }
-import ./outbox
 import ./preview
+import ./revisions
 import ./state { State }
 
 // Saves or replaces the date's draft, and returns its number.
@@ -68,7 +68,7 @@ pub fn publish(edit state: State, edit tx: Tx, date: Date, number: Int, revision
   }
 
   discard(edit state, tx, date)
-  outbox.publish_if_changed(edit state, edit tx, date, draft.day)
+  revisions.add_if_changed(edit state, edit tx, date, draft.day)
 }
 
 // The routes have checked this too, but a proof only sees the role that the change has.
