@@ -11,8 +11,25 @@ import ./delivery { Delivery, Status }
 import ./state { State }
 import ./times { Times }
 
-// A draft's lines have no status.
-pub data Line { name: Text, email: Email, call: Call?, status: Status?, was_refused: Bool = false }
+// What a line's Mail cell says.
+pub table Mark  | text: Str {
+  accepted      | "accepted"
+  still_trying  | "NOT ACCEPTED: still trying"
+  refused       | "NOT ACCEPTED: refused, still trying"
+  unconfirmed   | "NOT ACCEPTED: may have been sent"
+  failed        | "NOT ACCEPTED: failed"
+  not_published | "NOT PUBLISHED"
+}
+
+table mark_for(status: Status, was_refused: Bool) -> Mark {
+  :accepted            | _     => :accepted
+  :waiting or :sending | false => :still_trying
+  :waiting or :sending | true  => :refused
+  :unconfirmed         | _     => :unconfirmed
+  :failed              | _     => :failed
+}
+
+pub data Line { name: Text, email: Email, call: Call?, mark: Mark }
 
 // Someone who has been cut stays on the sheet until the mail that tells them so is accepted.
 fn line_for(day: Day, email: Email, delivery: Delivery) -> Line? {
@@ -21,24 +38,14 @@ fn line_for(day: Day, email: Email, delivery: Delivery) -> Line? {
   claim if result is some(line) {
     line.email == email
       and line.call == day.calls.get(email)
-      and (line.mark() == "accepted") == is_told
+      and (line.mark.text == "accepted") == is_told
   }
 
   letter = day.letter_to(email)
   status = delivery.status(letter)
   if letter.call is none and status is :accepted { return none }
-  Line { name: delivery.name, email, call: letter.call, status, was_refused: delivery.was_refused }
-}
-
-fn Line.mark(self) -> Str {
-  match @status {
-    some(:accepted) => "accepted"
-    some(:waiting | :sending) if @was_refused => "NOT ACCEPTED: refused, still trying"
-    some(:waiting | :sending) => "NOT ACCEPTED: still trying"
-    some(:unconfirmed) => "NOT ACCEPTED: may have been sent"
-    some(:failed) => "NOT ACCEPTED: failed"
-    none => "NOT PUBLISHED"
-  }
+  mark = mark_for(status, delivery.was_refused)
+  Line { name: delivery.name, email, call: letter.call, mark }
 }
 
 const header: List<Text> = [
@@ -53,7 +60,7 @@ spec fn line_in(state: State, date: Date, day: Day, email: Email) -> Line? {
 pub spec fn is_still_trying(state: State, date: Date, email: Email) -> Bool {
   state.days.row(date) is some(day)
     and line_in(state, date, day, email) is some(line)
-    and line.mark() is "NOT ACCEPTED: still trying" | "NOT ACCEPTED: refused, still trying"
+    and line.mark.text is "NOT ACCEPTED: still trying" | "NOT ACCEPTED: refused, still trying"
 }
 
 pub fn all_lines(state: State, date: Date, day: Day) -> List<Line> {
@@ -113,7 +120,7 @@ fn draft_lines(day: Day) -> List<Line> {
   claim every line in result {
     line.call is not none
       and line.call == day.calls.get(line.email)
-      and line.mark() == "NOT PUBLISHED"
+      and line.mark.text == "NOT PUBLISHED"
   }
 
   var lines = List<Line>()
@@ -122,7 +129,9 @@ fn draft_lines(day: Day) -> List<Line> {
       if day.calls.has(earlier.email) { lines.any(line => line.email == earlier.email) }
     }
 
-    if day.calls.get(email) is some(call) { lines.push(Line { name, email, call, status: none }) }
+    if day.calls.get(email) is some(call) {
+      lines.push(Line { name, email, call, mark: :not_published })
+    }
   }
 
   in_order(lines)
@@ -141,7 +150,7 @@ fn in_order(take lines: List<Line>) -> List<Line> {
 
 fn cells(date: Date, revision: Str, line: Line, times: Times?) -> List<Text> {
   claim result.size == header.size
-  claim result[1] == revision and result[3] == line.email and result[9] == line.mark()
+  claim result[1] == revision and result[3] == line.email and result[9] == line.mark.text
   claim if line.call is some(call) {
     result[4] == "{call.time.date()}"
       and result[5] == call.time.format("%R")
@@ -155,7 +164,7 @@ fn cells(date: Date, revision: Str, line: Line, times: Times?) -> List<Text> {
     and result[12] == (times?.on_set.iso() else "")
 
   person: List<Text> = ["{date}", revision, line.name, line.email]
-  person + call_cells(line.call) + [line.mark()] + time_cells(times)
+  person + call_cells(line.call) + [line.mark.text] + time_cells(times)
 }
 
 fn call_cells(call: Call?) -> List<Text> {

@@ -119,7 +119,7 @@ test "an ordinary list of scenes has no apostrophe on either sheet" {
 fn cell_for(scenes: [Text]) -> Text {
   day = day_from(breakdown([ann, bo, cy], []))
   call = Call { ..call_to("Pub"), scenes }
-  line = Line { name: "Ann", email: "ann@example.com", call, status: none }
+  line = Line { name: "Ann", email: "ann@example.com", call, mark: :not_published }
   var sheet = write(date, "1", day, [line])
   cells_under(sheet.take_text(), ["Scenes"])[0]
 }
