@@ -69,7 +69,7 @@ fn Mailer.attempt(self, job: jobs.Job<Recipient>) -> Outcome {
   }
 
   // A revision is only freed, here or by `record`, once the relay has declined its mail.
-  claim before take_back(recipient, _) { recipient == job.value and was_declined() }
+  claim before prepare_retry(recipient, _) { recipient == job.value and was_declined() }
   claim if succeeds and result is :failed(_) { was_declined() }
 
   // The outcome is the relay's answer, and no other revision is given up on.
@@ -99,20 +99,34 @@ fn Mailer.attempt(self, job: jobs.Job<Recipient>) -> Outcome {
     hand_over(to, letter)
   })
 
-  match verdict {
-    :done(_) => :accepted
-    :outcome_unknown(_) => :unknown
-    // `:give_up` is the relay calling the address or the mail bad, which may be a sending limit.
-    :retry(reason) | :busy(reason) | :give_up(reason, _) => {
-      if has_waited_too_long(job) { return give_up(letter, reason) }
-      was_refused = verdict is :give_up(_, _)
-      take_back(to, was_refused)
+  answer = answer_in(verdict)
+  match answer {
+    :accepted => :accepted
+    :unknown => :unknown
+    :deferred(reason) | :refused(reason) => {
+      if has_waited_too_long(job) { return end_retries(letter, reason) }
+      was_refused = answer is :refused(_)
+      prepare_retry(to, was_refused)
       if not was_refused { fail reason }
 
       // The relay is working, and failing with `reason` would slow down everyone else's mail.
       if not delivery.was_refused { logging.warn("will retry a mail", [("reason", "{reason}")]) }
       fail jobs.again_in(longest_wait)
     }
+  }
+}
+
+// What came of offering the relay a mail. `deferred` includes a relay that couldn't be reached.
+type Answer = accepted | unknown | deferred(error.Error) | refused(error.Error)
+
+fn answer_in(take verdict: error.Verdict<Text>) -> Answer {
+  match take verdict {
+    :done(_) => :accepted
+    :outcome_unknown(_) => :unknown
+    :retry(reason) | :busy(reason) => :deferred(reason)
+    // server/mail would give up when the relay calls the address or the mail bad. But a sending
+    // limit can look the same, so here that's retried too.
+    :give_up(reason, _) => :refused(reason)
   }
 }
 
@@ -200,8 +214,9 @@ fn put_in_flight(edit state: State, to: Recipient, letter: Letter) -> Bool {
   true
 }
 
+// Frees a declined mail's revision for the next try, and notes for the sheet if it was refused.
 // This is saved even during a shutdown, or the next try would take the mail as possibly sent.
-fn take_back(to: Recipient, was_refused: Bool) {
+fn prepare_retry(to: Recipient, was_refused: Bool) {
   tasks.uncanceled(5s, () => database.change(rules.no_caller(), (state, _) => {
     var delivery = state.delivery(to.date, to.email)
     if delivery.in_flight is none and delivery.was_refused == was_refused { return }
@@ -211,11 +226,12 @@ fn take_back(to: Recipient, was_refused: Bool) {
   }))
 }
 
-fn give_up(letter: Letter, reason: error.Error) -> Outcome {
+fn end_retries(letter: Letter, reason: error.Error) -> Outcome {
   logging.warn("gave up on a mail", [("revision", "{letter.revision}"), ("reason", "{reason}")])
   :failed(letter.revision)
 }
 
+// Saves the outcome of the try that ends a job.
 fn record(edit state: State, edit tx: Tx, to: Recipient, outcome: Outcome) {
   spec key = (to.date, to.email)
   claim state.deliveries.differs_only_at(old state.deliveries, key)
@@ -238,6 +254,8 @@ fn record(edit state: State, edit tx: Tx, to: Recipient, outcome: Outcome) {
   }
 
   var delivery = state.delivery(to.date, to.email)
+
+  // A refusal only marks its own job's retries. Left set, it would mark the person's next mail too.
   delivery.set_refused(false)
   match outcome {
     :not_due => {}

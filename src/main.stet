@@ -21,8 +21,8 @@ import ./trial { Purpose }
 
 // All mail goes through `attempt`, which has the claims on when it's sent and taken back.
 claim never uses mail.try_send_smtp_if except [Mailer.attempt]
-claim never uses mailer.take_back except [Mailer.attempt]
-claim never uses Delivery.take_back except [mailer.take_back, mailer.record]
+claim never uses mailer.prepare_retry except [Mailer.attempt]
+claim never uses Delivery.take_back except [mailer.prepare_retry, mailer.record]
 
 fn add_routes(edit router: http.Router<Text>, mailer: Mailer) {
   from mailer
