@@ -47,8 +47,8 @@ type Step =
   | send
   | accept
   | lose_reply(arrived: Bool)
-  | defer
-  | refuse
+  | decline
+  | give_up
 
 // `inbox` is what has really reached the person, which a Delivery can't always know. `asked_in` is
 // the revision that the latest request to mail everyone made.
@@ -79,8 +79,8 @@ test "whatever the relay does, the status is true to the person's inbox" (steps:
         if arrived { inbox.push(sent) }
         delivery.finish(is_confirmed: false)
       }
-      :defer => if at_relay.take() is not none { delivery.take_back() }
-      :refuse => if at_relay.take() is some(sent) {
+      :decline => if at_relay.take() is not none { delivery.take_back() }
+      :give_up => if at_relay.take() is some(sent) {
         delivery.take_back()
         delivery.give_up(sent.revision)
       }

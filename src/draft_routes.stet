@@ -88,6 +88,8 @@ fn save(
 }
 
 fn discard(director: AssistantDirector, request: Request, date: Date) -> Response {
+  // `check_version` goes by every conditional header, such as If-None-Match. A save heeds them all,
+  // but a discard without If-Match takes any draft, whatever the others say.
   has_if_match = request.header_bytes("if-match") is not none
   database.write(request, director.caller, (state, tx) => {
     // With no draft it's a 404, whatever If-Match says.

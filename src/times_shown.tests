@@ -162,7 +162,6 @@ fn called_at_eight(makeup: Int, wardrobe: Int) -> Text {
   one_scene([person("Ann", makeup, wardrobe)], uncalled: [bo, cy], at: start)
 }
 
-// This is the open question in NOTES.md.
 test "a change to the times alone is on the sheet and in any later mail, but mails nobody" {
   (makeup, wardrobe, in_wardrobe, on_set) =
     each((45, 45, "08:45", "09:30"), (60, 15, "09:00", "09:15"))
