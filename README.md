@@ -110,7 +110,8 @@ call. Until then it says `NOT ACCEPTED`, and why:
 | `failed` | It's no longer being tried. A resend tries again |
 | `may have been sent` | The relay never confirmed it. A resend mails the person again |
 
-To resend, send `POST /days/:date/resend`.
+To resend, send `POST /days/:date/resend`. Any other new revision also mails those whose mail failed or
+wasn't confirmed, even if their call is the same.
 
 ## Preparing a day as a draft
 
