@@ -63,8 +63,8 @@ fn save(
   form: BreakdownForm,
 ) -> Response {
   // What's saved is the breakdown that was sent, on the date that it was sent for.
-  claim before revisions.add(_, _, published_date, day) {
-    published_date == date
+  claim before revisions.add(_, _, saved_date, day) {
+    saved_date == date
       and any BreakdownForm.read(sent, read_date) returned breakdown {
         identical(sent, form) and read_date == date and identical(day.breakdown, breakdown)
       }
